@@ -1,0 +1,2 @@
+# thumbs
+On-screen sticks, direction pads and buttons for a touchscreen.
