@@ -1,0 +1,96 @@
+// What the developer lays out in millimeters, and where that falls on a screen in pixels.
+import vectors { vec2 }
+import ./geometry { Circle, Point }
+
+// These ranges are far beyond any screen. They keep infinities and NaNs out of the arithmetic.
+pub type Millimeters = F64 where -1e6 <= it <= 1e6
+pub type Diameter = F64 where 1e-3 <= it <= 1e6
+pub type Reach = F64 where 0.0 <= it <= 1e6
+pub type Pixels = F64 where 0.0 <= it <= 1e9
+pub type Density = F64 where 1e-3 <= it <= 1e3
+
+// How much of each edge is lost to a notch, a rounded corner or the system's own gestures.
+pub data Insets { left: Pixels = 0.0, top: Pixels = 0.0, right: Pixels = 0.0, bottom: Pixels = 0.0 }
+
+// A pixel is whatever unit the touches come in, so it may be a point or a CSS pixel.
+pub data Screen {
+  width: Pixels,
+  height: Pixels,
+  pixels_per_mm: Density,
+  insets: Insets = Insets {},
+}
+
+// A layout is written for the right hand, and mirrored for the left.
+pub type Hand = right | left
+
+type Alignment = start | middle | end
+
+pub table Anchor | horizontal: Alignment | vertical: Alignment {
+  top_left       | :start                | :start
+  top            | :middle               | :start
+  top_right      | :end                  | :start
+  left           | :start                | :middle
+  center         | :middle               | :middle
+  right          | :end                  | :middle
+  bottom_left    | :start                | :end
+  bottom         | :middle               | :end
+  bottom_right   | :end                  | :end
+}
+
+// Where a control's center is. x and y are measured inward from the anchor's edges. On an axis
+// where the anchor is in the middle, they're measured rightward or downward from there.
+pub data Place {
+  anchor: Anchor,
+  x: Millimeters = 0.0,
+  y: Millimeters = 0.0,
+  // If this is false, the control is in the same place for either hand.
+  is_mirrored: Bool = true,
+}
+
+pub type Kind = button
+
+pub data Control {
+  name: Text,
+  kind: Kind,
+  place: Place,
+  diameter: Diameter,
+  // How far outside the rim a finger can land and still get the control.
+  reach: Reach,
+}
+
+// A control as it lies on one screen, for one hand. Its lengths are in pixels.
+pub data Placed { name: Text, kind: Kind, circle: Circle, reach: F64 }
+
+pub fn place_on(screen: Screen, hand: Hand, control: Control) -> Placed {
+  Control { name, kind, place, diameter, reach } = control
+  scale = screen.pixels_per_mm
+  radius = diameter / 2.0 * scale
+  across = Span { start: screen.insets.left, end: screen.width - screen.insets.right }
+  down = Span { start: screen.insets.top, end: screen.height - screen.insets.bottom }
+  x = across.position(place.anchor.horizontal, place.x * scale, radius)
+  y = down.position(place.anchor.vertical, place.y * scale, radius)
+
+  // The mirror is in the middle of the usable glass, since a notch doesn't change sides.
+  center = vec2(if hand == :left and place.is_mirrored { across.mirrored(x) } else { x }, y)
+  Placed { name, kind, circle: Circle { center, radius }, reach: reach * scale }
+}
+
+// The usable part of one of the screen's axes.
+data Span { start: F64, end: F64 }
+
+// A control that would hang over an edge is moved in, and not shrunk, since thumbs stay the same
+// size. One that's too large to fit is centered.
+fn Span.position(self, alignment: Alignment, offset: F64, radius: F64) -> F64 {
+  middle = (@start + @end) / 2.0
+  wanted = match alignment {
+    :start => @start + offset
+    :middle => middle + offset
+    :end => @end - offset
+  }
+
+  lowest = @start + radius
+  highest = @end - radius
+  if lowest <= highest { wanted.clamp(lowest, highest) } else { middle }
+}
+
+fn Span.mirrored(self, position: F64) -> F64 { @start + @end - position }
