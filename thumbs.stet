@@ -2,7 +2,11 @@
 
 pub module
 
-import ./src/layout
+import vectors { vec2 }
+import ./src/geometry { Coordinate, Point }
+import ./src/grip { Grip, target }
+import ./src/layout { Placed, place_on }
+import ./src/presses { Presses }
 
 pub type Millimeters = layout.Millimeters
 pub type Diameter = layout.Diameter
@@ -16,7 +20,95 @@ pub type Anchor = layout.Anchor
 pub type Place = layout.Place
 pub type Kind = layout.Kind
 pub type Control = layout.Control
+pub type Direction = presses.Direction
+pub type Button = presses.Button
+pub type Cause = presses.Cause
+pub type Change = presses.Change
+
+// Two controls in a layout have the same name.
+pub data DuplicateName { name: Text }
+
+DuplicateName is Shown {
+  fn text(self) -> Text { "the layout has two controls named {@name}" }
+}
+
+// A touch's position is infinite, NaN or over a billion pixels away.
+pub data BadPosition { x: F64, y: F64 }
+
+BadPosition is Shown {
+  fn text(self) -> Text {
+    "the touch at ({@x}, {@y}) isn't within a billion pixels of the screen"
+  }
+}
 
 pub fn button(name: Str, place: Place, diameter: Diameter = 13.0, reach: Reach = 4.0) -> Control {
   Control { name, kind: :button, place, diameter, reach }
+}
+
+// A layout, and the fingers that are on it. A finger is any number that stays the same from when
+// it lands until it lifts, such as a browser's pointer id.
+pub type Controls {
+  placed: List<Placed>,
+  // A finger that owns nothing isn't kept.
+  grips: Map<Int, Grip> = Map(),
+  presses: Presses = Presses(),
+}
+
+pub fn Controls.new(controls: [Control], screen: Screen, hand: Hand = :right) -> Controls
+    fails DuplicateName {
+  check_names(controls)
+  Controls { placed: controls.map(control => place_on(screen, hand, control)) }
+}
+
+// A finger lands. Ask `owned_by` whether it got a control. If it's already down, then its lift was
+// lost, and the earlier touch is canceled first.
+pub fn Controls.touch(edit self, finger: Int, x: F64, y: F64) fails BadPosition {
+  point = checked_point(x, y)
+  @cancel(finger)
+  control = target(@placed, point) else return
+  @grips[finger] = Grip { control }
+  @presses.settle(held_buttons(@grips), :lifted)
+}
+
+pub fn Controls.lift(edit self, finger: Int) { @let_go(finger, :lifted) }
+
+// The system took the touch away, as it does for one of its own gestures.
+pub fn Controls.cancel(edit self, finger: Int) { @let_go(finger, :canceled) }
+
+// Call this when the app loses the focus, since it may never hear that the fingers lifted.
+pub fn Controls.cancel_all(edit self) {
+  @grips.clear()
+  @presses.settle([], :canceled)
+}
+
+fn Controls.let_go(edit self, finger: Int, cause: Cause) {
+  _ = @grips.swap_remove(finger)
+  @presses.settle(held_buttons(@grips), cause)
+}
+
+// Returns the presses and releases since the last call, oldest first. They're kept until they're
+// taken, so even a tap that begins and ends between two frames is reported.
+pub fn Controls.take_changes(edit self) -> List<Change> { @presses.take_changes() }
+
+pub fn Controls.is_down(self, pressable: Button) -> Bool { @presses.down.has(pressable) }
+
+// Returns the name of the control that a finger owns. If there's none, the app is free to use that
+// finger for something else.
+pub fn Controls.owned_by(self, finger: Int) -> Str? { (try @grips.get(finger)).control.name }
+
+fn held_buttons(grips: Map<Int, Grip>) -> List<Button> {
+  grips.values().flat_map(held => held.buttons())
+}
+
+fn check_names(controls: [Control]) {
+  var names = Set<Text>()
+  for control in controls {
+    if names.has(control.name) { fail DuplicateName { name: control.name } }
+    names.add(control.name)
+  }
+}
+
+fn checked_point(x: F64, y: F64) -> Point {
+  if Coordinate.of(x) is none or Coordinate.of(y) is none { fail BadPosition { x, y } }
+  vec2(x, y)
 }

@@ -3,6 +3,9 @@ import vectors { Vec2 }
 
 pub type Point = Vec2<F64>
 
+// This is far beyond any screen, and near enough that rounding stays well under a pixel.
+pub type Coordinate = F64 where -1e9 <= it <= 1e9
+
 pub data Circle { center: Point, radius: F64 }
 
 pub fn Circle.distance_from_center(self, point: Point) -> F64 { (point - @center).length() }

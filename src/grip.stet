@@ -1,0 +1,21 @@
+// What one finger owns, and how it gets it.
+import ./geometry { Point }
+import ./layout { Placed }
+import ./presses { Button }
+
+pub data Grip { control: Placed }
+
+// Returns the control that a finger landing here was aimed at. Distances are measured in
+// each control's own radii, so a finger inside one control is never given to another that it's
+// outside, and a small control can lie on top of a large one.
+pub fn target(controls: [Placed], point: Point) -> Placed? {
+  controls
+    .filter(control => is_in_reach(control, point))
+    .min_by(control => control.circle.distance_from_center(point) / control.circle.radius)
+}
+
+fn is_in_reach(control: Placed, point: Point) -> Bool {
+  control.circle.distance_from_center(point) <= control.circle.radius + control.reach
+}
+
+pub fn Grip.buttons(self) -> List<Button> { [:button(@control.name)] }
