@@ -2,11 +2,12 @@
 
 pub module
 
-import vectors { vec2 }
+import vectors { Vec2, vec2 }
 import ./src/geometry { Coordinate, Point }
 import ./src/grip { Grip, target }
 import ./src/layout { Placed, place_on }
 import ./src/presses { Presses }
+import ./src/stick as sticks
 
 pub type Millimeters = layout.Millimeters
 pub type Diameter = layout.Diameter
@@ -20,6 +21,9 @@ pub type Anchor = layout.Anchor
 pub type Place = layout.Place
 pub type Kind = layout.Kind
 pub type Control = layout.Control
+pub type Stick = sticks.Stick
+pub type Centering = sticks.Centering
+pub type DeadZone = sticks.DeadZone
 pub type Direction = presses.Direction
 pub type Button = presses.Button
 pub type Cause = presses.Cause
@@ -39,6 +43,19 @@ BadPosition is Shown {
   fn text(self) -> Text {
     "the touch at ({@x}, {@y}) isn't within a billion pixels of the screen"
   }
+}
+
+// The default reach is wide, so that a floating stick can be found without looking. Pass a small
+// one for a fixed stick, which tilts at once toward wherever it's touched.
+pub fn stick(
+  name: Str,
+  place: Place,
+  diameter: Diameter = 24.0,
+  reach: Reach = 25.0,
+  centering: Centering = :dragged,
+  dead_zone: DeadZone = 0.1,
+) -> Control {
+  Control { name, kind: :stick(Stick { centering, dead_zone }), place, diameter, reach }
 }
 
 pub fn button(name: Str, place: Place, diameter: Diameter = 13.0, reach: Reach = 4.0) -> Control {
@@ -66,8 +83,19 @@ pub fn Controls.touch(edit self, finger: Int, x: F64, y: F64) fails BadPosition 
   point = checked_point(x, y)
   @cancel(finger)
   control = target(@placed, point) else return
-  @grips[finger] = Grip { control }
+
+  // Only a button can be shared. The finger doesn't get the next nearest control in its place,
+  // since that isn't what it was aimed at.
+  if control.kind is not :button and @grip_on(control.name) is not none { return }
+  @grips[finger] = Grip(control, point)
   @presses.settle(held_buttons(@grips), :lifted)
+}
+
+// A finger moves. One that owns nothing is ignored, so it's safe to pass on a hovering mouse.
+pub fn Controls.move(edit self, finger: Int, x: F64, y: F64) fails BadPosition {
+  point = checked_point(x, y)
+  edit held = @grips.get(finger) else return
+  held.follow(point)
 }
 
 pub fn Controls.lift(edit self, finger: Int) { @let_go(finger, :lifted) }
@@ -92,9 +120,27 @@ pub fn Controls.take_changes(edit self) -> List<Change> { @presses.take_changes(
 
 pub fn Controls.is_down(self, pressable: Button) -> Bool { @presses.down.has(pressable) }
 
+// Returns how a stick is pushed, with x rightward, y upward and a length of at most 1. It's zero if
+// no finger is on the stick, or the layout has no such stick.
+pub fn Controls.tilt(self, name: Str) -> Vec2<F64> {
+  if @grip_on(name) is some(held) and held.hold is :stick(lever) {
+    lever.tilt()
+  } else {
+    Vec2.zero()
+  }
+}
+
 // Returns the name of the control that a finger owns. If there's none, the app is free to use that
 // finger for something else.
 pub fn Controls.owned_by(self, finger: Int) -> Str? { (try @grips.get(finger)).control.name }
+
+fn Controls.grip_on(self, name: Str) -> read Grip? {
+  for _, held in @grips {
+    if held.control.name == name { return held }
+  }
+
+  none
+}
 
 fn held_buttons(grips: Map<Int, Grip>) -> List<Button> {
   grips.values().flat_map(held => held.buttons())

@@ -9,3 +9,9 @@ pub type Coordinate = F64 where -1e9 <= it <= 1e9
 pub data Circle { center: Point, radius: F64 }
 
 pub fn Circle.distance_from_center(self, point: Point) -> F64 { (point - @center).length() }
+
+// Returns the point itself if it's inside the circle, or else the nearest point on the rim.
+pub fn Circle.nearest_to(self, point: Point) -> Point {
+  distance = @distance_from_center(point)
+  if distance <= @radius { point } else { @center + (point - @center) / distance * @radius }
+}

@@ -2,8 +2,11 @@
 import ./geometry { Point }
 import ./layout { Placed }
 import ./presses { Button }
+import ./stick { Lever }
 
-pub data Grip { control: Placed }
+pub data Grip { control: Placed, hold: Hold }
+
+pub type Hold = stick(Lever) | button
 
 // Returns the control that a finger landing here was aimed at. Distances are measured in
 // each control's own radii, so a finger inside one control is never given to another that it's
@@ -18,4 +21,25 @@ fn is_in_reach(control: Placed, point: Point) -> Bool {
   control.circle.distance_from_center(point) <= control.circle.radius + control.reach
 }
 
-pub fn Grip.buttons(self) -> List<Button> { [:button(@control.name)] }
+pub fn Grip.new(control: Placed, point: Point) -> Grip {
+  hold: Hold = match control.kind {
+    :stick(stick) => :stick(Lever(stick, control.circle, point))
+    :button => :button
+  }
+
+  Grip { control, hold }
+}
+
+pub fn Grip.follow(edit self, point: Point) {
+  match edit @hold {
+    :stick(lever) => lever.follow(point)
+    :button => {}
+  }
+}
+
+pub fn Grip.buttons(self) -> List<Button> {
+  match @hold {
+    :stick(_) => []
+    :button => [:button(@control.name)]
+  }
+}

@@ -1,6 +1,7 @@
 // What the developer lays out in millimeters, and where that falls on a screen in pixels.
 import vectors { vec2 }
-import ./geometry { Circle, Point }
+import ./geometry { Circle }
+import ./stick { Stick }
 
 // These ranges are far beyond any screen. They keep infinities and NaNs out of the arithmetic.
 pub type Millimeters = F64 where -1e6 <= it <= 1e6
@@ -47,7 +48,7 @@ pub data Place {
   is_mirrored: Bool = true,
 }
 
-pub type Kind = button
+pub type Kind = stick(Stick) | button
 
 pub data Control {
   name: Text,

@@ -1,3 +1,5 @@
+import ./geometry { Point }
+
 const phone = Screen { width: 1400.0, height: 700.0, pixels_per_mm: 10.0 }
 const notched = Screen { ..phone, insets: Insets { left: 100.0, top: 20.0, bottom: 40.0 } }
 

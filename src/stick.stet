@@ -1,0 +1,42 @@
+// How a stick follows the thumb that's on it.
+import vectors { Vec2, vec2 }
+import ./geometry { Circle, Point }
+
+pub type Centering =
+  // The center stays where it was laid out.
+  | fixed
+  // The center is wherever the thumb lands.
+  | floating
+  // It floats, and is also pulled along by a thumb that goes past the rim. To turn back then takes
+  // the same short move however far the thumb has overshot.
+  | dragged
+
+// The part of the radius, around the center, in which a stick reads zero.
+pub type DeadZone = F64 where 0.0 <= it <= 0.99
+
+pub data Stick { centering: Centering, dead_zone: DeadZone }
+
+// A stick with a thumb on it.
+pub data Lever { stick: Stick, base: Circle, thumb: Point }
+
+pub fn Lever.new(stick: Stick, home: Circle, thumb: Point) -> Lever {
+  center = if stick.centering == :fixed { home.center } else { thumb }
+  Lever { stick, base: Circle { ..home, center }, thumb }
+}
+
+pub fn Lever.follow(edit self, thumb: Point) {
+  @thumb = thumb
+  if @stick.centering == :dragged {
+    @base.center = Circle { ..@base, center: thumb }.nearest_to(@base.center)
+  }
+}
+
+// x is rightward and y is upward. The length grows from 0 at the edge of the dead zone to 1 at the
+// rim, so there's no jump on leaving the dead zone, and a diagonal is no faster than straight on.
+pub fn Lever.tilt(self) -> Vec2<F64> {
+  offset = vec2(@thumb.x - @base.center.x, @base.center.y - @thumb.y)
+  distance = offset.length()
+  dead = @base.radius * @stick.dead_zone
+  if distance <= dead { return Vec2.zero() }
+  offset / distance * min((distance - dead) / (@base.radius - dead), 1.0)
+}

@@ -1,0 +1,135 @@
+import thumbs { BadPosition, Centering, Controls, DeadZone }
+import vectors { vec2 }
+import ./helpers { at, is_near, phone }
+
+const zero = vec2(0.0, 0.0)
+
+// The stick has a radius of 100 pixels, and reaches 250 more.
+fn rover(centering: Centering = :dragged, dead_zone: DeadZone = 0.0) -> Controls {
+  Controls(
+    [
+      thumbs.stick(
+        "drive",
+        at(300.0, 400.0),
+        diameter: 20.0,
+        centering: centering,
+        dead_zone: dead_zone,
+      ),
+      thumbs.button("horn", at(600.0, 400.0), diameter: 10.0),
+    ],
+    phone,
+  )
+}
+
+test "a floating stick reads zero where it's touched, and is measured from there" {
+  var controls = rover(each(Centering.floating, Centering.dragged))
+  controls.touch(1, 100.0, 600.0)
+  expect controls.owned_by(1) == "drive" and controls.tilt("drive") == zero
+  controls.move(1, 130.0, 560.0)
+  expect is_near(controls.tilt("drive"), 0.3, 0.4)
+  controls.lift(1)
+  expect controls.tilt("drive") == zero and controls.take_changes().is_empty()
+}
+
+test "it reads zero in the very corner of the glass too" {
+  var controls = Controls([thumbs.stick("drive", at(0.0, 0.0))], phone)
+  controls.touch(1, 0.0, 0.0)
+  expect controls.owned_by(1) == "drive" and controls.tilt("drive") == zero
+}
+
+test "a fixed stick is measured from where it was laid out" {
+  var controls = rover(:fixed)
+  controls.touch(1, 250.0, 400.0)
+  expect is_near(controls.tilt("drive"), -0.5, 0.0)
+  controls.move(1, 300.0, 900.0)
+  controls.move(1, 300.0, 425.0)
+  expect is_near(controls.tilt("drive"), 0.0, -0.25)
+}
+
+test "a dragged center follows an overshoot, so turning back is short" {
+  var controls = rover(:dragged)
+  controls.touch(1, 300.0, 400.0)
+  controls.move(1, 800.0, 400.0)
+  expect is_near(controls.tilt("drive"), 1.0, 0.0)
+  controls.move(1, 700.0, 400.0)
+  expect is_near(controls.tilt("drive"), 0.0, 0.0)
+  controls.move(1, 650.0, 400.0)
+  expect is_near(controls.tilt("drive"), -0.5, 0.0)
+}
+
+test "a center that only floats stays where the thumb landed" {
+  var controls = rover(:floating)
+  controls.touch(1, 300.0, 400.0)
+  controls.move(1, 800.0, 400.0)
+  controls.move(1, 650.0, 400.0)
+  expect is_near(controls.tilt("drive"), 1.0, 0.0)
+}
+
+test "a diagonal is no faster than straight on" {
+  var controls = rover(each(Centering.all))
+  controls.touch(1, 300.0, 400.0)
+  controls.move(1, 600.0, 0.0)
+  expect is_near(controls.tilt("drive"), 0.6, 0.8)
+}
+
+test "the tilt grows smoothly from the edge of the dead zone" {
+  var controls = rover(dead_zone: 0.2)
+  controls.touch(1, 300.0, 400.0)
+  for (pixels, tilt) in [(19.0, 0.0), (20.0, 0.0), (24.0, 0.05), (60.0, 0.5), (100.0, 1.0)] {
+    controls.move(1, 300.0 + pixels, 400.0)
+    expect is_near(controls.tilt("drive"), tilt, 0.0)
+  }
+}
+
+test "a thumb keeps its stick over a button and off the glass" {
+  var controls = rover(each(Centering.all))
+  controls.touch(1, 300.0, 400.0)
+  for x in [600.0, 1e9, -1e9] {
+    controls.move(1, x, 400.0)
+    expect controls.owned_by(1) == "drive" and is_near(controls.tilt("drive"), x.sign(), 0.0)
+  }
+
+  expect controls.take_changes().is_empty()
+}
+
+test "a second finger can't steer a stick, or inherit it" {
+  var controls = rover()
+  controls.touch(1, 300.0, 400.0)
+  controls.move(1, 350.0, 400.0)
+  controls.touch(2, 300.0, 400.0)
+  controls.move(2, 200.0, 400.0)
+  expect controls.owned_by(2) is none and is_near(controls.tilt("drive"), 0.5, 0.0)
+  controls.lift(1)
+  controls.move(2, 100.0, 400.0)
+  expect controls.owned_by(2) is none and controls.tilt("drive") == zero
+}
+
+test "a stray finger beside a held stick doesn't get the other stick" {
+  var controls = Controls(
+    [
+      thumbs.stick("move", at(300.0, 400.0), reach: 200.0),
+      thumbs.stick("aim", at(1100.0, 400.0), reach: 200.0),
+    ],
+    phone,
+  )
+
+  controls.touch(1, 690.0, 100.0)
+  controls.touch(2, 200.0, 400.0)
+  controls.touch(3, 710.0, 100.0)
+  expect controls.owned_by(1) == "move" and controls.owned_by(2) is none
+  expect controls.owned_by(3) == "aim"
+}
+
+test "a near miss of a button isn't taken by a stick's wide reach" {
+  var controls = rover()
+  controls.touch(1, 520.0, 400.0)
+  expect controls.owned_by(1) == "horn"
+}
+
+test "a move to an impossible position changes nothing" {
+  var controls = rover()
+  controls.touch(1, 300.0, 400.0)
+  controls.move(1, 350.0, 400.0)
+  expect controls.move(1, each(F64.nan(), F64.infinity(), 2e9), 400.0) fails BadPosition { .. }
+  expect is_near(controls.tilt("drive"), 0.5, 0.0)
+}
