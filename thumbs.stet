@@ -6,6 +6,7 @@ import vectors { Vec2, vec2 }
 import ./src/geometry { Coordinate, Point }
 import ./src/grip { Grip, target }
 import ./src/layout { Placed, place_on }
+import ./src/pad as pads
 import ./src/presses { Presses }
 import ./src/stick as sticks
 
@@ -24,6 +25,8 @@ pub type Control = layout.Control
 pub type Stick = sticks.Stick
 pub type Centering = sticks.Centering
 pub type DeadZone = sticks.DeadZone
+pub type Pad = pads.Pad
+pub type Ways = pads.Ways
 pub type Direction = presses.Direction
 pub type Button = presses.Button
 pub type Cause = presses.Cause
@@ -56,6 +59,17 @@ pub fn stick(
   dead_zone: DeadZone = 0.1,
 ) -> Control {
   Control { name, kind: :stick(Stick { centering, dead_zone }), place, diameter, reach }
+}
+
+pub fn pad(
+  name: Str,
+  place: Place,
+  diameter: Diameter = 26.0,
+  reach: Reach = 6.0,
+  ways: Ways = :eight,
+  dead_zone: DeadZone = 0.2,
+) -> Control {
+  Control { name, kind: :pad(Pad { ways, dead_zone }), place, diameter, reach }
 }
 
 pub fn button(name: Str, place: Place, diameter: Diameter = 13.0, reach: Reach = 4.0) -> Control {
@@ -96,6 +110,7 @@ pub fn Controls.move(edit self, finger: Int, x: F64, y: F64) fails BadPosition {
   point = checked_point(x, y)
   edit held = @grips.get(finger) else return
   held.follow(point)
+  @presses.settle(held_buttons(@grips), :moved)
 }
 
 pub fn Controls.lift(edit self, finger: Int) { @let_go(finger, :lifted) }

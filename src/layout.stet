@@ -1,6 +1,7 @@
 // What the developer lays out in millimeters, and where that falls on a screen in pixels.
 import vectors { vec2 }
 import ./geometry { Circle }
+import ./pad { Pad }
 import ./stick { Stick }
 
 // These ranges are far beyond any screen. They keep infinities and NaNs out of the arithmetic.
@@ -48,7 +49,7 @@ pub data Place {
   is_mirrored: Bool = true,
 }
 
-pub type Kind = stick(Stick) | button
+pub type Kind = stick(Stick) | pad(Pad) | button
 
 pub data Control {
   name: Text,
