@@ -72,8 +72,15 @@ pub fn pad(
   Control { name, kind: :pad(Pad { ways, dead_zone }), place, diameter, reach }
 }
 
-pub fn button(name: Str, place: Place, diameter: Diameter = 13.0, reach: Reach = 4.0) -> Control {
-  Control { name, kind: :button, place, diameter, reach }
+// A thumb can roll between the buttons that are in the same group.
+pub fn button(
+  name: Str,
+  place: Place,
+  diameter: Diameter = 13.0,
+  reach: Reach = 4.0,
+  group: Str? = none,
+) -> Control {
+  Control { name, kind: :button(group), place, diameter, reach }
 }
 
 // A layout, and the fingers that are on it. A finger is any number that stays the same from when
@@ -100,7 +107,7 @@ pub fn Controls.touch(edit self, finger: Int, x: F64, y: F64) fails BadPosition 
 
   // Only a button can be shared. The finger doesn't get the next nearest control in its place,
   // since that isn't what it was aimed at.
-  if control.kind is not :button and @grip_on(control.name) is not none { return }
+  if control.kind is not :button(_) and @grip_on(control.name) is not none { return }
   @grips[finger] = Grip(control, point)
   @presses.settle(held_buttons(@grips), :lifted)
 }
@@ -109,7 +116,7 @@ pub fn Controls.touch(edit self, finger: Int, x: F64, y: F64) fails BadPosition 
 pub fn Controls.move(edit self, finger: Int, x: F64, y: F64) fails BadPosition {
   point = checked_point(x, y)
   edit held = @grips.get(finger) else return
-  held.follow(point)
+  held.follow(@placed, point)
   @presses.settle(held_buttons(@grips), :moved)
 }
 

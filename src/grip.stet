@@ -9,13 +9,21 @@ pub data Grip { control: Placed, hold: Hold }
 
 pub type Hold = stick(Lever) | pad(Rocker) | button
 
-// Returns the control that a finger landing here was aimed at. Distances are measured in
-// each control's own radii, so a finger inside one control is never given to another that it's
-// outside, and a small control can lie on top of a large one.
+// A thumb only rolls once the next button is clearly nearer, so that one that rests between two
+// doesn't chatter. For buttons of the usual size, that's about half a millimeter past halfway.
+const roll_share = 0.85
+
+// Returns the control that a finger landing here was aimed at.
 pub fn target(controls: [Placed], point: Point) -> Placed? {
   controls
     .filter(control => is_in_reach(control, point))
-    .min_by(control => control.circle.distance_from_center(point) / control.circle.radius)
+    .min_by(control => radii_away(control, point))
+}
+
+// Distances are measured in each control's own radii. So a finger that's inside one control is
+// never given to another that it's outside, and a small control can lie on top of a large one.
+fn radii_away(control: Placed, point: Point) -> F64 {
+  control.circle.distance_from_center(point) / control.circle.radius
 }
 
 fn is_in_reach(control: Placed, point: Point) -> Bool {
@@ -26,18 +34,25 @@ pub fn Grip.new(control: Placed, point: Point) -> Grip {
   hold: Hold = match control.kind {
     :stick(stick) => :stick(Lever(stick, control.circle, point))
     :pad(pad) => :pad(Rocker(pad, control.circle, point))
-    :button => :button
+    :button(_) => :button
   }
 
   Grip { control, hold }
 }
 
-pub fn Grip.follow(edit self, point: Point) {
+pub fn Grip.follow(edit self, controls: [Placed], point: Point) {
   match edit @hold {
     :stick(lever) => lever.follow(point)
     :pad(rocker) => rocker.follow(point)
-    :button => {}
+    :button => if rolled_onto(controls, @control, point) is some(next) { @control = next }
   }
+}
+
+// Returns the button that a thumb has rolled onto, or none if it keeps the one that it holds.
+fn rolled_onto(controls: [Placed], held: Placed, point: Point) -> Placed? {
+  if held.kind is not :button(some(_)) { return none }
+  next = try target(controls.filter(control => control.kind == held.kind), point)
+  if radii_away(next, point) < radii_away(held, point) * roll_share { next } else { none }
 }
 
 pub fn Grip.buttons(self) -> List<Button> {

@@ -49,7 +49,8 @@ pub data Place {
   is_mirrored: Bool = true,
 }
 
-pub type Kind = stick(Stick) | pad(Pad) | button
+// A thumb can roll between the buttons that are in the same group.
+pub type Kind = stick(Stick) | pad(Pad) | button(group: Text?)
 
 pub data Control {
   name: Text,

@@ -4,7 +4,7 @@ const phone = Screen { width: 1400.0, height: 700.0, pixels_per_mm: 10.0 }
 const notched = Screen { ..phone, insets: Insets { left: 100.0, top: 20.0, bottom: 40.0 } }
 
 fn button_at(place: Place, diameter: Diameter = 10.0) -> Control {
-  Control { name: "a", kind: :button, place, diameter, reach: 3.0 }
+  Control { name: "a", kind: :button(none), place, diameter, reach: 3.0 }
 }
 
 fn center_of(place: Place, screen: Screen = phone, hand: Hand = :right) -> Point {
