@@ -86,6 +86,9 @@ pub fn button(
 // A layout, and the fingers that are on it. A finger is any number that stays the same from when
 // it lands until it lifts, such as a browser's pointer id.
 pub type Controls {
+  controls: List<Control>,
+  pub readonly screen: Screen,
+  pub readonly hand: Hand,
   placed: List<Placed>,
   // A finger that owns nothing isn't kept.
   grips: Map<Int, Grip> = Map(),
@@ -95,7 +98,37 @@ pub type Controls {
 pub fn Controls.new(controls: [Control], screen: Screen, hand: Hand = :right) -> Controls
     fails DuplicateName {
   check_names(controls)
-  Controls { placed: controls.map(control => place_on(screen, hand, control)) }
+  placed = controls.map(control => place_on(screen, hand, control))
+  Controls { controls, screen, hand, placed }
+}
+
+// These three can be called at any time, even on every frame. A control that stays just as it was,
+// on the same screen, isn't disturbed. Any other button or pad is released, and its finger then
+// owns nothing. Any other stick stays with its finger, reads zero, and is centered on that finger
+// when it next moves.
+pub fn Controls.set_layout(edit self, controls: [Control]) fails DuplicateName {
+  check_names(controls)
+  @controls = controls
+  @rearrange(@screen)
+}
+
+pub fn Controls.set_screen(edit self, screen: Screen) { @rearrange(screen) }
+
+pub fn Controls.set_hand(edit self, hand: Hand) {
+  @hand = hand
+  @rearrange(@screen)
+}
+
+fn Controls.rearrange(edit self, screen: Screen) {
+  @placed = @controls.map(control => place_on(screen, @hand, control))
+  var kept = Map<Int, Grip>()
+  for finger, held in @grips {
+    if held.carried_over(@placed, screen == @screen) is some(carried) { kept[finger] = carried }
+  }
+
+  @screen = screen
+  @grips = kept
+  @presses.settle(held_buttons(@grips), :layout_changed)
 }
 
 // A finger lands. Ask `owned_by` whether it got a control. If it's already down, then its lift was

@@ -7,7 +7,7 @@ pub type Direction = up | down | left | right
 pub type Button = button(Text) | pad(Text, Direction)
 
 // Why a button was released. An action that happens on release should only follow `lifted`.
-pub type Cause = lifted | moved | canceled
+pub type Cause = lifted | moved | canceled | layout_changed
 
 pub type Change = pressed(Button) | released(Button, Cause)
 

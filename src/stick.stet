@@ -16,8 +16,9 @@ pub type DeadZone = F64 where 0.0 <= it <= 0.99
 
 pub data Stick { centering: Centering, dead_zone: DeadZone }
 
-// A stick with a thumb on it.
-pub data Lever { stick: Stick, base: Circle, thumb: Point }
+// A stick with a thumb on it. `thumb` is none if the layout has shifted under the thumb since it
+// was last heard from.
+pub data Lever { stick: Stick, base: Circle, thumb: Point? }
 
 pub fn Lever.new(stick: Stick, home: Circle, thumb: Point) -> Lever {
   center = if stick.centering == :fixed { home.center } else { thumb }
@@ -25,6 +26,9 @@ pub fn Lever.new(stick: Stick, home: Circle, thumb: Point) -> Lever {
 }
 
 pub fn Lever.follow(edit self, thumb: Point) {
+  // Even a fixed stick comes to the thumb here. Its new home may be across the screen, and would
+  // read as a full tilt that nobody asked for.
+  if @thumb is none { @base.center = thumb }
   @thumb = thumb
   if @stick.centering == :dragged {
     @base.center = Circle { ..@base, center: thumb }.nearest_to(@base.center)
@@ -34,7 +38,8 @@ pub fn Lever.follow(edit self, thumb: Point) {
 // x is rightward and y is upward. The length grows from 0 at the edge of the dead zone to 1 at the
 // rim, so there's no jump on leaving the dead zone, and a diagonal is no faster than straight on.
 pub fn Lever.tilt(self) -> Vec2<F64> {
-  offset = vec2(@thumb.x - @base.center.x, @base.center.y - @thumb.y)
+  thumb = @thumb else return Vec2.zero()
+  offset = vec2(thumb.x - @base.center.x, @base.center.y - thumb.y)
   distance = offset.length()
   dead = @base.radius * @stick.dead_zone
   if distance <= dead { return Vec2.zero() }

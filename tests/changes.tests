@@ -1,0 +1,99 @@
+import thumbs { Button, Centering, Control, Controls, DuplicateName, Screen }
+import vectors { vec2 }
+import ./helpers { at, is_near, phone }
+
+const zero = vec2(0.0, 0.0)
+const boost = Button.button("boost")
+const pan_left = Button.pad("pan", :left)
+
+fn rover(centering: Centering = :dragged) -> List<Control> {
+  [
+    thumbs.stick("drive", at(300.0, 500.0), diameter: 20.0, centering: centering, dead_zone: 0.0),
+    thumbs.button("boost", at(1200.0, 500.0)),
+    thumbs.pad("pan", at(1000.0, 200.0)),
+  ]
+}
+
+// Finger 1 has the stick half forward, 2 holds the button, and 3 presses the pad left.
+fn driving(centering: Centering = :dragged) -> Controls {
+  var controls = Controls(rover(centering), phone)
+  controls.touch(1, 300.0, 500.0)
+  controls.move(1, 300.0, 450.0)
+  controls.touch(2, 1200.0, 500.0)
+  controls.touch(3, 900.0, 200.0)
+  expect controls.take_changes() == [:pressed(boost), :pressed(pan_left)]
+  controls
+}
+
+test "what stays as it was isn't disturbed" {
+  var controls = driving()
+  controls.set_layout([thumbs.button("grab", at(700.0, 600.0))] + rover().reversed())
+  controls.set_screen(phone)
+  controls.set_hand(:right)
+  expect controls.take_changes().is_empty() and is_near(controls.tilt("drive"), 0.0, 0.5)
+  controls.lift(2)
+  expect controls.take_changes() == [:released(boost, :lifted)]
+}
+
+test "what's removed is released once, and doesn't come back with its control" {
+  var controls = driving()
+  controls.set_layout([])
+  expect controls.take_changes()
+    == [:released(boost, :layout_changed), :released(pan_left, :layout_changed)]
+
+  controls.set_layout(rover())
+  for finger in 1..=3 {
+    controls.move(finger, 300.0, 400.0)
+    expect controls.owned_by(finger) is none and controls.tilt("drive") == zero
+    controls.lift(finger)
+  }
+
+  expect controls.take_changes().is_empty()
+}
+
+test "a thumb keeps its stick when the hands change, and starts again from zero" {
+  var controls = driving(each(Centering.all))
+  controls.set_hand(:left)
+  expect controls.owned_by(1) == "drive" and controls.tilt("drive") == zero
+  expect controls.take_changes()
+    == [:released(boost, :layout_changed), :released(pan_left, :layout_changed)]
+
+  controls.move(1, 310.0, 450.0)
+  expect controls.tilt("drive") == zero
+  controls.move(1, 340.0, 450.0)
+  expect is_near(controls.tilt("drive"), 0.3, 0.0)
+}
+
+test "a rotation doesn't jerk a stick, even one that's at the same pixel afterward" {
+  var controls = driving()
+  controls.set_screen(Screen { ..phone, width: 700.0, height: 1400.0 })
+  controls.move(1, 450.0, 1100.0)
+  expect controls.owned_by(1) == "drive" and controls.tilt("drive") == zero
+  expect not controls.is_down(boost) and not controls.is_down(pan_left)
+}
+
+test "a name that becomes another kind of control lets its finger go" {
+  var controls = driving()
+  controls.set_layout([
+    thumbs.button("drive", at(300.0, 500.0)),
+    thumbs.stick("boost", at(1200.0, 500.0)),
+  ])
+  expect controls.owned_by(1) is none and controls.owned_by(2) is none
+  expect not controls.is_down(:button("drive")) and not controls.is_down(boost)
+}
+
+test "for the left hand, the controls change sides but left is still left" {
+  var controls = Controls(rover(:fixed), phone, :left)
+  controls.touch(1, 1050.0, 500.0)
+  controls.touch(2, 200.0, 500.0)
+  controls.touch(3, 300.0, 200.0)
+  expect is_near(controls.tilt("drive"), -0.5, 0.0)
+  expect controls.take_changes() == [:pressed(boost), :pressed(pan_left)]
+}
+
+test "a layout that's refused changes nothing" {
+  var controls = driving()
+  expect controls.set_layout(rover() + rover()) fails DuplicateName { name: "drive" }
+  controls.set_screen(phone)
+  expect controls.take_changes().is_empty() and is_near(controls.tilt("drive"), 0.0, 0.5)
+}
