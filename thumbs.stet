@@ -8,6 +8,7 @@ import ./src/grip { Grip, target }
 import ./src/layout { Placed, place_on }
 import ./src/pad as pads
 import ./src/presses { Presses }
+import ./src/shapes { shapes_of }
 import ./src/stick as sticks
 
 pub type Millimeters = layout.Millimeters
@@ -31,6 +32,9 @@ pub type Direction = presses.Direction
 pub type Button = presses.Button
 pub type Cause = presses.Cause
 pub type Change = presses.Change
+pub type Outline = shapes.Outline
+pub type Part = shapes.Part
+pub type Shape = shapes.Shape
 
 // Two controls in a layout have the same name.
 pub data DuplicateName { name: Text }
@@ -188,6 +192,11 @@ pub fn Controls.tilt(self, name: Str) -> Vec2<F64> {
 // Returns the name of the control that a finger owns. If there's none, the app is free to use that
 // finger for something else.
 pub fn Controls.owned_by(self, finger: Int) -> Str? { (try @grips.get(finger)).control.name }
+
+// Returns what to draw, from back to front, with the controls in the layout's order.
+pub fn Controls.shapes(self) -> List<Shape> {
+  @placed.flat_map(control => shapes_of(control, @grip_on(control.name)?.hold, @presses.down))
+}
 
 fn Controls.grip_on(self, name: Str) -> read Grip? {
   for _, held in @grips {
