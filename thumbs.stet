@@ -98,6 +98,10 @@ pub type Controls {
   grips: Map<Int, Grip> = Map(),
   presses: Presses = Presses(),
 }
+  // A button is down exactly while some finger holds it.
+  claim every pressable: Button { @presses.down.has(pressable) == is_held(@grips, pressable) }
+  // Whatever happens, the changes that have been reported are only added to.
+  claim every pub method { (old self).history().is_prefix_of(@history()) }
 
 pub fn Controls.new(controls: [Control], screen: Screen, hand: Hand = :right) -> Controls
     fails DuplicateName {
@@ -157,13 +161,23 @@ pub fn Controls.move(edit self, finger: Int, x: F64, y: F64) fails BadPosition {
   @presses.settle(held_buttons(@grips), :moved)
 }
 
-pub fn Controls.lift(edit self, finger: Int) { @let_go(finger, :lifted) }
+pub fn Controls.lift(edit self, finger: Int) {
+  claim @owned_by(finger) is none
+
+  @let_go(finger, :lifted)
+}
 
 // The system took the touch away, as it does for one of its own gestures.
-pub fn Controls.cancel(edit self, finger: Int) { @let_go(finger, :canceled) }
+pub fn Controls.cancel(edit self, finger: Int) {
+  claim @owned_by(finger) is none
+
+  @let_go(finger, :canceled)
+}
 
 // Call this when the app loses the focus, since it may never hear that the fingers lifted.
 pub fn Controls.cancel_all(edit self) {
+  claim every finger: Int { @owned_by(finger) is none }
+
   @grips.clear()
   @presses.settle([], :canceled)
 }
@@ -175,7 +189,12 @@ fn Controls.let_go(edit self, finger: Int, cause: Cause) {
 
 // Returns the presses and releases since the last call, oldest first. They're kept until they're
 // taken, so even a tap that begins and ends between two frames is reported.
-pub fn Controls.take_changes(edit self) -> List<Change> { @presses.take_changes() }
+pub fn Controls.take_changes(edit self) -> List<Change> {
+  claim (old self).history() == old @presses.taken + result and @presses.pending.is_empty()
+  claim @history() == (old self).history()
+
+  @presses.take_changes()
+}
 
 pub fn Controls.is_down(self, pressable: Button) -> Bool { @presses.down.has(pressable) }
 
@@ -199,6 +218,8 @@ pub fn Controls.shapes(self) -> List<Shape> {
 }
 
 fn Controls.grip_on(self, name: Str) -> read Grip? {
+  claim (result is not none) == any finger: Int { @owned_by(finger) == name }
+
   for _, held in @grips {
     if held.control.name == name { return held }
   }
@@ -207,6 +228,8 @@ fn Controls.grip_on(self, name: Str) -> read Grip? {
 }
 
 fn held_buttons(grips: Map<Int, Grip>) -> List<Button> {
+  claim every pressable: Button { result.has(pressable) == is_held(grips, pressable) }
+
   grips.values().flat_map(held => held.buttons())
 }
 
@@ -221,4 +244,11 @@ fn check_names(controls: [Control]) {
 fn checked_point(x: F64, y: F64) -> Point {
   if Coordinate.of(x) is none or Coordinate.of(y) is none { fail BadPosition { x, y } }
   vec2(x, y)
+}
+
+// Every change that has been taken, and then those that are waiting to be.
+internal spec fn Controls.history(self) -> [Change] { @presses.taken + @presses.pending }
+
+spec fn is_held(grips: Map<Int, Grip>, pressable: Button) -> Bool {
+  any _, held in grips { held.presses(pressable) }
 }

@@ -66,9 +66,19 @@ pub fn Grip.carried_over(self, controls: [Placed], is_same_screen: Bool) -> Grip
 }
 
 pub fn Grip.buttons(self) -> List<Button> {
+  claim every button: Button { result.has(button) == @presses(button) }
+
   match @hold {
     :stick(_) => []
     :pad(rocker) => rocker.directions().map(direction => Button.pad(@control.name, direction))
     :button => [:button(@control.name)]
+  }
+}
+
+pub spec fn Grip.presses(self, button: Button) -> Bool {
+  match button {
+    :button(name) => name == @control.name and @hold is :button
+    :pad(name, direction) =>
+      name == @control.name and @hold is :pad(rocker) and rocker.presses(direction)
   }
 }

@@ -58,8 +58,14 @@ pub fn Rocker.follow(edit self, thumb: Point) {
 }
 
 pub fn Rocker.directions(self) -> List<Direction> {
+  claim every direction: Direction { result.has(direction) == @presses(direction) }
+
   heading = @heading else return []
   [heading.horizontal, heading.vertical].filter_map(direction => direction)
+}
+
+pub spec fn Rocker.presses(self, direction: Direction) -> Bool {
+  @heading is some(heading) and (heading.horizontal == direction or heading.vertical == direction)
 }
 
 fn Heading.is_diagonal(self) -> Bool { @horizontal is not none and @vertical is not none }

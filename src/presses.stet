@@ -26,7 +26,7 @@ pub fn Presses.new() -> Presses { Presses {} }
 // first, so that a caller never sees the old and the new down together.
 pub fn Presses.settle(edit self, held: [Button], cause: Cause) {
   claim every button: Button { @down.has(button) == held.has(button) }
-  claim identical(@taken, old @taken)
+  claim identical(@taken, old @taken) and (old @pending).is_prefix_of(@pending)
 
   were_down = @down
   for button in were_down {

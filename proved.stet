@@ -1,0 +1,18 @@
+// The laws that span several calls, or that are stated in a caller's terms. Nothing imports this.
+import ./src/presses { ends_pressed, takes_turns }
+import ./thumbs { Button, Controls }
+
+// In all the changes that a caller has taken or has yet to take, each button's presses and releases
+// alternate, starting with a press. The last is a press only if the button is down.
+pub proof fn presses_and_releases_alternate(controls: Controls, button: Button) {
+  claim takes_turns(controls.history(), button)
+  claim ends_pressed(controls.history(), button) == controls.is_down(button)
+}
+
+// Once no finger owns anything, every press has had its release, and every stick reads zero.
+pub proof fn letting_go_stops_everything(controls: Controls, button: Button, name: Text) {
+  require every finger: Int { controls.owned_by(finger) is none }
+
+  claim not ends_pressed(controls.history(), button)
+  claim controls.tilt(name).x == 0.0 and controls.tilt(name).y == 0.0
+}
