@@ -5,7 +5,7 @@ pub module
 import vectors { Vec2, vec2 }
 import ./src/geometry { Coordinate, Point }
 import ./src/grip { Grip, target }
-import ./src/layout { Placed, place_on }
+import ./src/layout { Placed, has_unique_names, place_on }
 import ./src/pad as pads
 import ./src/presses { Presses }
 import ./src/shapes { shapes_of }
@@ -100,6 +100,12 @@ pub type Controls {
 }
   // A button is down exactly while some finger holds it.
   claim every pressable: Button { @presses.down.has(pressable) == is_held(@grips, pressable) }
+  claim has_unique_names(@controls) and @placed.size == @controls.size
+  claim every i, control in @controls {
+    @placed[i].name == control.name and identical(@placed[i].kind, control.kind)
+  }
+  claim every _, held in @grips { held.fits(@placed) }
+  claim only_buttons_are_shared(@grips)
   // Whatever happens, the changes that have been reported are only added to.
   claim every pub method { (old self).history().is_prefix_of(@history()) }
 
@@ -116,26 +122,21 @@ pub fn Controls.new(controls: [Control], screen: Screen, hand: Hand = :right) ->
 // when it next moves.
 pub fn Controls.set_layout(edit self, controls: [Control]) fails DuplicateName {
   check_names(controls)
+  @rearrange(controls, @screen, @hand)
+}
+
+pub fn Controls.set_screen(edit self, screen: Screen) { @rearrange(@controls, screen, @hand) }
+
+pub fn Controls.set_hand(edit self, hand: Hand) { @rearrange(@controls, @screen, hand) }
+
+fn Controls.rearrange(edit self, controls: [Control], screen: Screen, hand: Hand) {
+  proved require has_unique_names(controls)
+
+  @placed = controls.map(control => place_on(screen, hand, control))
+  @grips = carried_over(@grips, @placed, screen == @screen)
   @controls = controls
-  @rearrange(@screen)
-}
-
-pub fn Controls.set_screen(edit self, screen: Screen) { @rearrange(screen) }
-
-pub fn Controls.set_hand(edit self, hand: Hand) {
-  @hand = hand
-  @rearrange(@screen)
-}
-
-fn Controls.rearrange(edit self, screen: Screen) {
-  @placed = @controls.map(control => place_on(screen, @hand, control))
-  var kept = Map<Int, Grip>()
-  for finger, held in @grips {
-    if held.carried_over(@placed, screen == @screen) is some(carried) { kept[finger] = carried }
-  }
-
   @screen = screen
-  @grips = kept
+  @hand = hand
   @presses.settle(held_buttons(@grips), :layout_changed)
 }
 
@@ -233,11 +234,33 @@ fn held_buttons(grips: Map<Int, Grip>) -> List<Button> {
   grips.values().flat_map(held => held.buttons())
 }
 
+fn carried_over(grips: Map<Int, Grip>, placed: [Placed], is_same_screen: Bool) -> Map<Int, Grip> {
+  claim every finger: Int {
+    identical(
+      result.get(finger),
+      if grips.get(finger) is some(held) {
+        held.carried_over(placed, is_same_screen)
+      } else {
+        none
+      },
+    )
+  }
+
+  var kept = Map<Int, Grip>()
+  for finger, held in grips {
+    if held.carried_over(placed, is_same_screen) is some(carried) { kept[finger] = carried }
+  }
+
+  kept
+}
+
 fn check_names(controls: [Control]) {
-  var names = Set<Text>()
-  for control in controls {
-    if names.has(control.name) { fail DuplicateName { name: control.name } }
-    names.add(control.name)
+  claim succeeds == has_unique_names(controls)
+
+  for at, control in controls {
+    if controls[..at].any(earlier => earlier.name == control.name) {
+      fail DuplicateName { name: control.name }
+    }
   }
 }
 
@@ -251,4 +274,12 @@ internal spec fn Controls.history(self) -> [Change] { @presses.taken + @presses.
 
 spec fn is_held(grips: Map<Int, Grip>, pressable: Button) -> Bool {
   any _, held in grips { held.presses(pressable) }
+}
+
+spec fn only_buttons_are_shared(grips: Map<Int, Grip>) -> Bool {
+  every finger, held in grips {
+    every other, rival in grips {
+      finger == other or held.control.name != rival.control.name or held.hold is :button
+    }
+  }
 }

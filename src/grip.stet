@@ -1,6 +1,6 @@
 // What one finger owns, and how it gets it.
 import ./geometry { Point }
-import ./layout { Placed }
+import ./layout { Kind, Placed }
 import ./pad { Rocker }
 import ./presses { Button }
 import ./stick { Lever }
@@ -15,6 +15,10 @@ const roll_share = 0.85
 
 // Returns the control that a finger landing here was aimed at.
 pub fn target(controls: [Placed], point: Point) -> Placed? {
+  claim if result is some(found) {
+    any control in controls { identical(control, found) }
+  }
+
   controls
     .filter(control => is_in_reach(control, point))
     .min_by(control => radii_away(control, point))
@@ -41,6 +45,11 @@ pub fn Grip.new(control: Placed, point: Point) -> Grip {
 }
 
 pub fn Grip.follow(edit self, controls: [Placed], point: Point) {
+  claim if (old self).fits(controls) { @fits(controls) }
+  claim (@hold is :stick(_)) == (old @hold is :stick(_))
+    and (@hold is :button) == (old @hold is :button)
+  claim @hold is :button or @control.name == old @control.name
+
   match edit @hold {
     :stick(lever) => lever.follow(point)
     :pad(rocker) => rocker.follow(point)
@@ -58,6 +67,12 @@ fn rolled_onto(controls: [Placed], held: Placed, point: Point) -> Placed? {
 // Returns what's left of the grip in a new layout. A new screen disturbs every control, since a
 // rotation changes the numbers that a finger's position is given in.
 pub fn Grip.carried_over(self, controls: [Placed], is_same_screen: Bool) -> Grip? {
+  claim if result is some(kept) {
+    kept.control.name == @control.name
+      and (kept.hold is :button) == (@hold is :button)
+      and if @hold.suits(@control.kind) { kept.fits(controls) }
+  }
+
   control = try controls.first_where(control => control.name == @control.name)
   if is_same_screen and control == @control { return self }
   if @hold is not :stick(_) { return none }
@@ -80,5 +95,19 @@ pub spec fn Grip.presses(self, button: Button) -> Bool {
     :button(name) => name == @control.name and @hold is :button
     :pad(name, direction) =>
       name == @control.name and @hold is :pad(rocker) and rocker.presses(direction)
+  }
+}
+
+// Whether the layout has the grip's control, and it's held as that kind of control is.
+pub spec fn Grip.fits(self, controls: [Placed]) -> Bool {
+  @hold.suits(@control.kind)
+    and any control in controls { control.name == @control.name and @hold.suits(control.kind) }
+}
+
+pub spec fn Hold.suits(self, kind: Kind) -> Bool {
+  match self {
+    :stick(_) => kind is :stick(_)
+    :pad(_) => kind is :pad(_)
+    :button => kind is :button(_)
   }
 }

@@ -65,6 +65,8 @@ pub data Control {
 pub data Placed { name: Text, kind: Kind, circle: Circle, reach: F64 }
 
 pub fn place_on(screen: Screen, hand: Hand, control: Control) -> Placed {
+  claim result.name == control.name and identical(result.kind, control.kind)
+
   Control { name, kind, place, diameter, reach } = control
   scale = screen.pixels_per_mm
   radius = diameter / 2.0 * scale
@@ -97,3 +99,9 @@ fn Span.position(self, alignment: Alignment, offset: F64, radius: F64) -> F64 {
 }
 
 fn Span.mirrored(self, position: F64) -> F64 { @start + @end - position }
+
+pub spec fn has_unique_names(controls: [Control]) -> Bool {
+  every i in 0..controls.size {
+    every j in 0..i { controls[i].name != controls[j].name }
+  }
+}
