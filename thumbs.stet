@@ -3,7 +3,7 @@
 pub module
 
 import vectors { Vec2, vec2 }
-import ./src/geometry { Coordinate, Point }
+import ./src/geometry { Coordinate, Point, is_zero }
 import ./src/grip { Grip, target }
 import ./src/layout { Placed, has_unique_names, place_on }
 import ./src/pad as pads
@@ -104,8 +104,11 @@ pub type Controls {
   claim every i, control in @controls {
     @placed[i].name == control.name and identical(@placed[i].kind, control.kind)
   }
+  claim every control in @placed { 1e-7 <= control.circle.radius <= 1e9 }
   claim every _, held in @grips { held.fits(@placed) }
   claim only_buttons_are_shared(@grips)
+  // A finger keeps its stick until its own touch ends, or the layout has no such stick.
+  claim every pub method except [touch, lift, cancel, cancel_all] { @keeps_sticks(old self) }
   // Whatever happens, the changes that have been reported are only added to.
   claim every pub method { (old self).history().is_prefix_of(@history()) }
 
@@ -143,6 +146,20 @@ fn Controls.rearrange(edit self, controls: [Control], screen: Screen, hand: Hand
 // A finger lands. Ask `owned_by` whether it got a control. If it's already down, then its lift was
 // lost, and the earlier touch is canceled first.
 pub fn Controls.touch(edit self, finger: Int, x: F64, y: F64) fails BadPosition {
+  claim fails == not is_possible(x, y)
+  claim if fails { identical(self, old self) }
+  claim @leaves_others_alone(old self, finger)
+
+  // A floating stick reads zero at the moment that it's touched.
+  claim every control in @controls {
+    if succeeds
+        and @owned_by(finger) == control.name
+        and control.kind is :stick(settings)
+        and settings.centering != :fixed {
+      is_zero(@tilt(control.name))
+    }
+  }
+
   point = checked_point(x, y)
   @cancel(finger)
   control = target(@placed, point) else return
@@ -156,6 +173,10 @@ pub fn Controls.touch(edit self, finger: Int, x: F64, y: F64) fails BadPosition 
 
 // A finger moves. One that owns nothing is ignored, so it's safe to pass on a hovering mouse.
 pub fn Controls.move(edit self, finger: Int, x: F64, y: F64) fails BadPosition {
+  claim fails == not is_possible(x, y)
+  claim if fails { identical(self, old self) }
+  claim @leaves_others_alone(old self, finger)
+
   point = checked_point(x, y)
   edit held = @grips.get(finger) else return
   held.follow(@placed, point)
@@ -163,14 +184,14 @@ pub fn Controls.move(edit self, finger: Int, x: F64, y: F64) fails BadPosition {
 }
 
 pub fn Controls.lift(edit self, finger: Int) {
-  claim @owned_by(finger) is none
+  claim @owned_by(finger) is none and @leaves_others_alone(old self, finger)
 
   @let_go(finger, :lifted)
 }
 
 // The system took the touch away, as it does for one of its own gestures.
 pub fn Controls.cancel(edit self, finger: Int) {
-  claim @owned_by(finger) is none
+  claim @owned_by(finger) is none and @leaves_others_alone(old self, finger)
 
   @let_go(finger, :canceled)
 }
@@ -202,6 +223,10 @@ pub fn Controls.is_down(self, pressable: Button) -> Bool { @presses.down.has(pre
 // Returns how a stick is pushed, with x rightward, y upward and a length of at most 1. It's zero if
 // no finger is on the stick, or the layout has no such stick.
 pub fn Controls.tilt(self, name: Str) -> Vec2<F64> {
+  claim every _, held in @grips {
+    if held.control.name == name and held.hold is :stick(lever) { identical(result, lever.tilt()) }
+  }
+
   if @grip_on(name) is some(held) and held.hold is :stick(lever) {
     lever.tilt()
   } else {
@@ -220,6 +245,9 @@ pub fn Controls.shapes(self) -> List<Shape> {
 
 fn Controls.grip_on(self, name: Str) -> read Grip? {
   claim (result is not none) == any finger: Int { @owned_by(finger) == name }
+  claim if result is some(found) {
+    found.control.name == name and any _, held in @grips { identical(held, found) }
+  }
 
   for _, held in @grips {
     if held.control.name == name { return held }
@@ -271,6 +299,27 @@ fn checked_point(x: F64, y: F64) -> Point {
 
 // Every change that has been taken, and then those that are waiting to be.
 internal spec fn Controls.history(self) -> [Change] { @presses.taken + @presses.pending }
+
+spec fn Controls.has_stick(self, name: Str) -> Bool {
+  any control in @controls { control.name == name and control.kind is :stick(_) }
+}
+
+spec fn Controls.keeps_sticks(self, before: Controls) -> Bool {
+  every finger: Int {
+    if before.owned_by(finger) is some(name) and before.has_stick(name) and @has_stick(name) {
+      @owned_by(finger) == name
+    }
+  }
+}
+
+// Whether the layout is the same, and every other finger has the same grip on the same control.
+spec fn Controls.leaves_others_alone(self, before: Controls, finger: Int) -> Bool {
+  identical(@controls, before.controls) and every other: Int {
+    other == finger or identical(@grips.get(other), before.grips.get(other))
+  }
+}
+
+spec fn is_possible(x: F64, y: F64) -> Bool { x.abs() <= 1e9 and y.abs() <= 1e9 }
 
 spec fn is_held(grips: Map<Int, Grip>, pressable: Button) -> Bool {
   any _, held in grips { held.presses(pressable) }

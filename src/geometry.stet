@@ -15,3 +15,5 @@ pub fn Circle.nearest_to(self, point: Point) -> Point {
   distance = @distance_from_center(point)
   if distance <= @radius { point } else { @center + (point - @center) / distance * @radius }
 }
+
+pub spec fn is_zero(vector: Vec2<F64>) -> Bool { vector.x == 0.0 and vector.y == 0.0 }

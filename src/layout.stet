@@ -66,6 +66,7 @@ pub data Placed { name: Text, kind: Kind, circle: Circle, reach: F64 }
 
 pub fn place_on(screen: Screen, hand: Hand, control: Control) -> Placed {
   claim result.name == control.name and identical(result.kind, control.kind)
+  claim 1e-7 <= result.circle.radius <= 1e9
 
   Control { name, kind, place, diameter, reach } = control
   scale = screen.pixels_per_mm

@@ -1,6 +1,6 @@
 // How a stick follows the thumb that's on it.
 import vectors { Vec2, vec2 }
-import ./geometry { Circle, Point }
+import ./geometry { Circle, Point, is_zero }
 
 pub type Centering =
   // The center stays where it was laid out.
@@ -21,6 +21,10 @@ pub data Stick { centering: Centering, dead_zone: DeadZone }
 pub data Lever { stick: Stick, base: Circle, thumb: Point? }
 
 pub fn Lever.new(stick: Stick, home: Circle, thumb: Point) -> Lever {
+  claim if stick.centering != :fixed and thumb.is_finite() and 0.0 <= home.radius <= 1e9 {
+    is_zero(result.tilt())
+  }
+
   center = if stick.centering == :fixed { home.center } else { thumb }
   Lever { stick, base: Circle { ..home, center }, thumb }
 }
