@@ -16,3 +16,8 @@ pub proof fn letting_go_stops_everything(controls: Controls, button: Button, nam
   claim not ends_pressed(controls.history(), button)
   claim controls.tilt(name).x == 0.0 and controls.tilt(name).y == 0.0
 }
+
+pub proof fn a_pad_never_presses_opposite_ways(controls: Controls, name: Text) {
+  claim not (controls.is_down(:pad(name, :left)) and controls.is_down(:pad(name, :right)))
+  claim not (controls.is_down(:pad(name, :up)) and controls.is_down(:pad(name, :down)))
+}

@@ -109,6 +109,8 @@ pub type Controls {
   claim only_buttons_are_shared(@grips)
   // A finger keeps its stick until its own touch ends, or the layout has no such stick.
   claim every pub method except [touch, lift, cancel, cancel_all] { @keeps_sticks(old self) }
+  // Only a finger that lands or moves can press a button or push a stick.
+  claim every pub method except [touch, move] { @starts_nothing(old self) }
   // Whatever happens, the changes that have been reported are only added to.
   claim every pub method { (old self).history().is_prefix_of(@history()) }
 
@@ -124,13 +126,24 @@ pub fn Controls.new(controls: [Control], screen: Screen, hand: Hand = :right) ->
 // owns nothing. Any other stick stays with its finger, reads zero, and is centered on that finger
 // when it next moves.
 pub fn Controls.set_layout(edit self, controls: [Control]) fails DuplicateName {
+  claim succeeds == has_unique_names(controls)
+  claim if succeeds { identical(@controls, controls) } else { identical(self, old self) }
+
   check_names(controls)
   @rearrange(controls, @screen, @hand)
 }
 
-pub fn Controls.set_screen(edit self, screen: Screen) { @rearrange(@controls, screen, @hand) }
+pub fn Controls.set_screen(edit self, screen: Screen) {
+  claim identical(@controls, old @controls)
 
-pub fn Controls.set_hand(edit self, hand: Hand) { @rearrange(@controls, @screen, hand) }
+  @rearrange(@controls, screen, @hand)
+}
+
+pub fn Controls.set_hand(edit self, hand: Hand) {
+  claim identical(@controls, old @controls)
+
+  @rearrange(@controls, @screen, hand)
+}
 
 fn Controls.rearrange(edit self, controls: [Control], screen: Screen, hand: Hand) {
   proved require has_unique_names(controls)
@@ -223,6 +236,8 @@ pub fn Controls.is_down(self, pressable: Button) -> Bool { @presses.down.has(pre
 // Returns how a stick is pushed, with x rightward, y upward and a length of at most 1. It's zero if
 // no finger is on the stick, or the layout has no such stick.
 pub fn Controls.tilt(self, name: Str) -> Vec2<F64> {
+  claim is_zero(result)
+    or any _, held in @grips { held.control.name == name and held.hold is :stick(_) }
   claim every _, held in @grips {
     if held.control.name == name and held.hold is :stick(lever) { identical(result, lever.tilt()) }
   }
@@ -317,6 +332,15 @@ spec fn Controls.leaves_others_alone(self, before: Controls, finger: Int) -> Boo
   identical(@controls, before.controls) and every other: Int {
     other == finger or identical(@grips.get(other), before.grips.get(other))
   }
+}
+
+spec fn Controls.starts_nothing(self, before: Controls) -> Bool {
+  (every pressable: Button {
+    if @is_down(pressable) { before.is_down(pressable) }
+  })
+    and every name: Text {
+      is_zero(@tilt(name)) or identical(@tilt(name), before.tilt(name))
+    }
 }
 
 spec fn is_possible(x: F64, y: F64) -> Bool { x.abs() <= 1e9 and y.abs() <= 1e9 }
