@@ -1,4 +1,4 @@
-import thumbs { BadPosition, Centering, Controls, DeadZone }
+import thumbs { BadPosition, Centering, Control, Controls, DeadZone, Diameter, Screen, Stick }
 import vectors { vec2 }
 import ./helpers { at, is_near, phone }
 
@@ -132,4 +132,41 @@ test "a move to an impossible position changes nothing" {
   controls.move(1, 350.0, 400.0)
   expect controls.move(1, each(F64.nan(), F64.infinity(), 2e9), 400.0) fails BadPosition { .. }
   expect is_near(controls.tilt("drive"), 0.5, 0.0)
+}
+
+type Coordinate = F64 where -1e9 <= it <= 1e9
+
+test "no size, screen or path tilts a stick past full" (
+  diameter: Diameter,
+  settings: Stick,
+  screen: Screen,
+  path: List<(Coordinate, Coordinate)>,
+) {
+  control = Control {
+    name: "drive",
+    kind: :stick(settings),
+    place: at(0.0, 0.0),
+    diameter,
+    reach: 1.0,
+  }
+
+  var controls = Controls([control], screen)
+  :circle(home, _) = controls.shapes()[0].outline else panic("a stick's base is a circle")
+  controls.touch(1, home.x, home.y)
+  expect controls.owned_by(1) == "drive"
+  for (x, y) in path {
+    controls.move(1, x, y)
+    expect controls.tilt("drive").length() <= 1.0 + 1e-12
+    :circle(center, _) = controls.shapes()[0].outline else panic("a stick's base is a circle")
+    expect center.is_finite()
+  }
+}
+
+// The squares of these distances underflow.
+test "the smallest of moves gives a tilt that's a number" {
+  var controls = Controls([thumbs.stick("drive", at(0.0, 0.0), dead_zone: 0.0)], phone)
+  controls.touch(1, 0.0, 0.0)
+  tiny = each(5e-324, 1e-200, 2e-162, 1e-155)
+  controls.move(1, tiny, tiny)
+  expect is_near(controls.tilt("drive"), 0.0, 0.0)
 }
