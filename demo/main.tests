@@ -1,0 +1,20 @@
+test "the rover gets these commands" {
+  expect play().map(frame => frame.commands) == [
+    "speed 0.00, turn 0.00",
+    "speed 0.58, turn 0.00",
+    "speed 0.47, turn 0.88",
+    "speed 0.47, turn 0.88, horn on",
+    "speed 0.47, turn 0.88, horn off, lamp on",
+    "speed 0.47, turn 0.88, lamp off",
+    "speed 0.47, turn 0.88, pan left, pan up",
+    "speed 0.00, turn 0.00, stop left, stop up",
+    "speed 0.00, turn 0.00",
+  ]
+}
+
+test "the picture has every shape of every step" {
+  svg = film_strip(play(), phone).text()
+  expect svg.count("<circle ") == 5 * recording.size
+    and svg.count("<polygon ") == 4 * recording.size
+  expect svg.contains(`<circle cx="210" cy="250" r="72" fill="#ffb020"`)
+}
