@@ -21,3 +21,26 @@ pub proof fn a_pad_never_presses_opposite_ways(controls: Controls, name: Text) {
   claim not (controls.is_down(:pad(name, :left)) and controls.is_down(:pad(name, :right)))
   claim not (controls.is_down(:pad(name, :up)) and controls.is_down(:pad(name, :down)))
 }
+
+pub type Act = touch(F64, F64) | move(F64, F64) | lift | cancel
+
+// Whatever one finger does, a stick that another finger owns reads just as it did.
+pub fn another_finger_cant_steer(
+  edit controls: Controls,
+  finger: Int,
+  act: Act,
+  owner: Int,
+  name: Text,
+) {
+  require finger != owner and controls.owned_by(owner) == name
+
+  claim controls.owned_by(owner) == name
+  claim identical(controls.tilt(name), (old controls).tilt(name))
+
+  match act {
+    :touch(x, y) => controls.touch(finger, x, y)
+    :move(x, y) => controls.move(finger, x, y)
+    :lift => controls.lift(finger)
+    :cancel => controls.cancel(finger)
+  }
+}

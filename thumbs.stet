@@ -113,6 +113,8 @@ pub type Controls {
   claim every pub method except [touch, move] { @starts_nothing(old self) }
   // Whatever happens, the changes that have been reported are only added to.
   claim every pub method { (old self).history().is_prefix_of(@history()) }
+  // A change waits until the caller takes it.
+  claim every pub method except [take_changes] { @presses.taken == old @presses.taken }
 
 pub fn Controls.new(controls: [Control], screen: Screen, hand: Hand = :right) -> Controls
     fails DuplicateName {
