@@ -12,3 +12,17 @@
 5. A stick never reads more than full tilt, and a pad never presses two opposite ways.
 6. A layout change never presses a button or pushes a stick for me.
 7. Changing hands moves the controls to the other side, but left is still left.
+
+## Other rules
+- A finger gets its control when it lands. One that lands on bare glass gets nothing that it later passes over.
+- If several controls are in reach, the finger gets the one whose center is the fewest of its own radii away. A tie goes to the earlier in the layout.
+- If that's a stick or a pad that another finger has, the new finger gets nothing, even after the other lifts.
+- Fingers can share a button. The first presses it and the last releases it, and the release has the last one's cause.
+- A finger keeps its pad or its button wherever it wanders, unless it rolls onto another button of the same group.
+- A thumb rolls when it's in reach of the next button, and under 85% as far from it as from the one that it holds.
+- A pad's direction lasts 7 degrees into the next sector, and a quarter of the way into the dead zone.
+- When one event both releases and presses, the releases are reported first.
+- A finger that lands while it's already down has its earlier touch canceled. A move, lift or cancel of an unknown finger is ignored.
+- A finger whose control was taken by a layout change owns nothing until it lands again.
+- A control that would hang over an edge or an inset is moved in, and one that can't fit is centered. Controls are never shrunk, so they may overlap on a small screen.
+- A floating stick is centered exactly where the thumb lands, even if its base then hangs over an edge.

@@ -1,2 +1,84 @@
 # thumbs
-On-screen sticks, direction pads and buttons for a touchscreen.
+A Stet package that makes sticks, direction pads and buttons out of bare glass. You lay them out in millimeters and pass in touches. It gives back stick values, button changes and the shapes to draw. It uses no ports, so it works with any source of touches and any way of drawing.
+
+Add it to your project with `stet add DIR local/thumbs`, where DIR is this folder.
+
+```stet
+import local/thumbs { Controls, Place, Screen }
+
+fn main() {
+  layout = [
+    thumbs.stick("drive", Place { anchor: :bottom_left, x: 24.0, y: 20.0 }),
+    thumbs.button("horn", Place { anchor: :bottom_right, x: 29.0, y: 11.0 }, group: "actions"),
+    thumbs.button("lamp", Place { anchor: :bottom_right, x: 14.0, y: 17.0 }, group: "actions"),
+  ]
+
+  var controls = Controls(layout, Screen { width: 840.0, height: 390.0, pixels_per_mm: 6.0 })
+
+  // Pass on each touch as it comes, with its finger's id and its position in pixels.
+  controls.touch(1, 210.0, 250.0)  // The stick centers itself here,
+  controls.move(1, 210.0, 150.0)  // and is pushed all the way forward.
+  controls.touch(2, 660.0, 330.0)  // The other thumb lands on the horn,
+  controls.move(2, 745.0, 295.0)  // and rolls onto the lamp.
+  controls.lift(2)
+
+  // On each frame, read the sticks, take the changes and draw `controls.shapes()`.
+  Console.print("speed {controls.tilt("drive").y}")
+  for change in controls.take_changes() {
+    match change {
+      :pressed(:button(name)) => Console.print("{name} on")
+      :released(:button(name), _) => Console.print("{name} off")
+      :pressed(:pad(_, _)) | :released(:pad(_, _), _) => {}
+    }
+  }
+
+  // When the app loses the focus, it may never hear that the fingers lifted.
+  controls.cancel_all()
+}
+```
+
+That prints `speed 1`, `horn on`, `horn off`, `lamp on` and `lamp off`.
+
+demo/ is a longer program to start from. Build it with `stet build demo/main.stet -o tmp/demo`. Then `tmp/demo` prints what a rover is told at each step of a short drive, and `tmp/demo --svg > tmp/drive.svg` draws the screen at each step.
+
+## Laying out
+Each control has a name of its own, a `Place`, a `diameter`, and a `reach`, which is how far outside the rim a finger can land and still get it. All lengths are in millimeters.
+
+| Control | Diameter | Reach | Options, with the default first |
+|-|-|-|-|
+| `stick` | 24 | 25 | `centering`: `:dragged` centers where the thumb lands and follows an overshoot, `:floating` does only the first, and `:fixed` does neither. `dead_zone`: 0.1 of the radius |
+| `pad` | 26 | 6 | `ways`: `:eight`, where a diagonal presses two directions, or `:four`. `dead_zone`: 0.2 of the radius |
+| `button` | 13 | 4 | `group`: none, or a name. A thumb can roll between the buttons of one group |
+
+- A `Place` puts the center `x` and `y` inward from an anchor, which is a corner, the middle of an edge or the center. From a middle, they go rightward and downward.
+- A `Screen` is in the same pixels as your touches, with (0, 0) at the top left. On a phone there are about 6 points, dp or CSS pixels to the millimeter. Give it `insets` to keep clear of a notch.
+- Write the layout for the right hand. For `:left`, the places are mirrored and the directions aren't. A place with `is_mirrored: false` stays put. Mirroring swaps a pair of separate left and right buttons, so steer with a pad or a stick.
+
+## Using `Controls`
+| Call | What it does |
+|-|-|
+| `Controls(layout, screen, hand)` | Starts with no fingers down. The hand is `:right` if you leave it out. |
+| `touch(finger, x, y)`, `move(finger, x, y)`, `lift(finger)`, `cancel(finger)` | Pass on a touch. |
+| `cancel_all()` | Cancels every touch. |
+| `set_layout(layout)`, `set_screen(screen)`, `set_hand(hand)` | Change the layout, even while fingers are down. |
+| `tilt(name)` | A stick's value, with x rightward, **y upward** and a length of at most 1. It's zero if there's no such stick. |
+| `take_changes()` | The presses and releases since the last call. They pile up until you take them. A release says why: `:lifted`, `:moved`, `:canceled` or `:layout_changed`. |
+| `is_down(:button(name))`, `is_down(:pad(name, :up))` | Whether it's down now. |
+| `owned_by(finger)` | The finger's control, or none if it's free for something else, such as a camera. |
+| `shapes()` | Circles and triangles in pixels, from back to front. Each names its control and its part, and says whether to light it up. |
+
+When the layout changes, a control that's just as it was, on the same screen, isn't disturbed. Any other button or pad is released. Any other stick stays with its thumb, reads zero, and is centered on the thumb when it next moves. NOTES.md has the finer rules.
+
+## What's proved
+These hold after any sequence of calls.
+- **A finger keeps its stick** until its own touch ends, or the layout no longer has that stick. No other finger can own it meanwhile, and nothing that another finger does changes what it reads.
+- **Every press gets exactly one release.** Each button's changes go press, release, press, release, and `take_changes` gives each of them once, in order. A button is down just while a finger holds it, so once the fingers have lifted or been canceled, every press has had its release and every stick reads zero.
+- **A floating or dragged stick reads zero** at the moment that it's touched.
+- **Only a finger that lands or moves starts anything.** After a layout change, nothing is down that wasn't already, and each stick reads as it did or reads zero.
+- **A pad never presses two opposite directions.**
+
+## What's only tested
+Which control a finger gets, when a thumb rolls, which way a pad is pressed and why a button was released. A stick's value as the thumb moves, including the drag, the centering after a layout change, and that its length is at most 1, give or take rounding. Where controls are placed for each hand, and the shapes.
+
+## What's checked as it runs
+A layout with a repeated name fails with `DuplicateName`. A position that's NaN, infinite or over a billion pixels away fails with `BadPosition`. Either failure changes nothing. Sizes have ranged types, so a negative diameter or a density of zero panics where it's written. Check one that comes from outside first, as in `thumbs.Density.of(x)`.
