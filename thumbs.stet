@@ -104,9 +104,15 @@ pub type Controls {
   claim every i, control in @controls {
     @placed[i].name == control.name and identical(@placed[i].kind, control.kind)
   }
+  // Each control lies where today's screen and hand put it.
+  claim every i, control in @controls { identical(@placed[i], place_on(@screen, @hand, control)) }
   claim every control in @placed { 1e-7 <= control.circle.radius <= 1e9 }
   claim every _, held in @grips { held.fits(@placed) }
   claim only_buttons_are_shared(@grips)
+  // The layout, the screen and the hand each last until they're set again.
+  claim every pub method except [set_layout] { identical(@controls, old @controls) }
+  claim every pub method except [set_screen] { identical(@screen, old @screen) }
+  claim every pub method except [set_hand] { @hand == old @hand }
   // A finger keeps its stick until its own touch ends, or the layout has no such stick.
   claim every pub method except [touch, lift, cancel, cancel_all] { @keeps_sticks(old self) }
   // Only a finger that lands or moves can press a button or push a stick.
@@ -118,6 +124,15 @@ pub type Controls {
 
 pub fn Controls.new(controls: [Control], screen: Screen, hand: Hand = :right) -> Controls
     fails DuplicateName {
+  claim succeeds == has_unique_names(controls)
+  claim if succeeds {
+    identical(result.controls, controls)
+      and identical(result.screen, screen)
+      and result.hand == hand
+  }
+
+  claim if succeeds { result.grips.is_empty() and result.history().is_empty() }
+
   check_names(controls)
   placed = controls.map(control => place_on(screen, hand, control))
   Controls { controls, screen, hand, placed }
@@ -136,13 +151,13 @@ pub fn Controls.set_layout(edit self, controls: [Control]) fails DuplicateName {
 }
 
 pub fn Controls.set_screen(edit self, screen: Screen) {
-  claim identical(@controls, old @controls)
+  claim identical(@screen, screen)
 
   @rearrange(@controls, screen, @hand)
 }
 
 pub fn Controls.set_hand(edit self, hand: Hand) {
-  claim identical(@controls, old @controls)
+  claim @hand == hand
 
   @rearrange(@controls, @screen, hand)
 }

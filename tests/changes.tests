@@ -1,4 +1,4 @@
-import thumbs { Button, Centering, Control, Controls, DuplicateName, Screen }
+import thumbs { Button, Centering, Control, Controls, DuplicateName, Place, Screen }
 import vectors { vec2 }
 import ./helpers { at, is_near, phone }
 
@@ -96,4 +96,31 @@ test "a layout that's refused changes nothing" {
   expect controls.set_layout(rover() + rover()) fails DuplicateName { name: "drive" }
   controls.set_screen(phone)
   expect controls.take_changes().is_empty() and is_near(controls.tilt("drive"), 0.0, 0.5)
+}
+
+test "a new layout, screen and hand all last, in whatever order they're set" {
+  upright = Screen { ..phone, width: 700.0, height: 1400.0 }
+  layout = [thumbs.button("boost", Place { anchor: :bottom_right, x: 10.0, y: 20.0 })]
+  var controls = Controls(rover(), phone)
+  for call in each("lsh", "lhs", "slh", "shl", "hls", "hsl").chars {
+    match call {
+      'l' => controls.set_layout(layout)
+      's' => controls.set_screen(upright)
+      else => controls.set_hand(:left)
+    }
+  }
+
+  expect controls.screen == upright and controls.hand == :left
+  expect controls.shapes().map(shape => shape.outline) == [:circle(vec2(100.0, 1200.0), 65.0)]
+  controls.touch(1, 100.0, 1200.0)
+  expect controls.owned_by(1) == "boost"
+}
+
+test "a new screen disturbs a control once, and not on every frame" {
+  wider = Screen { ..phone, width: 1500.0 }
+  var controls = Controls(rover(), phone)
+  controls.set_screen(wider)
+  controls.touch(1, 1200.0, 500.0)
+  controls.set_screen(wider)
+  expect controls.take_changes() == [:pressed(boost)]
 }
