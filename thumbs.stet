@@ -106,7 +106,8 @@ pub type Controls {
   }
   // Each control lies where today's screen and hand put it.
   claim every i, control in @controls { identical(@placed[i], place_on(@screen, @hand, control)) }
-  claim every control in @placed { 1e-7 <= control.circle.radius <= 1e9 }
+  claim every control in @placed { control.is_in_range() }
+  // A finger never works a control by an earlier layout's size or settings.
   claim every _, held in @grips { held.fits(@placed) }
   claim only_buttons_are_shared(@grips)
   // The layout, the screen and the hand each last until they're set again.
@@ -295,6 +296,9 @@ fn held_buttons(grips: Map<Int, Grip>) -> List<Button> {
 }
 
 fn carried_over(grips: Map<Int, Grip>, placed: [Placed], is_same_screen: Bool) -> Map<Int, Grip> {
+  proved require every _, held in grips { held.hold.suits(held.control) }
+  proved require every control in placed { control.is_in_range() }
+
   claim every finger: Int {
     identical(
       result.get(finger),

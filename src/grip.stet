@@ -45,7 +45,9 @@ pub fn Grip.new(control: Placed, point: Point) -> Grip {
 }
 
 pub fn Grip.follow(edit self, controls: [Placed], point: Point) {
-  claim if (old self).fits(controls) { @fits(controls) }
+  proved require @fits(controls), every control in controls { control.is_in_range() }
+
+  claim @fits(controls)
   claim (@hold is :stick(_)) == (old @hold is :stick(_))
     and (@hold is :button) == (old @hold is :button)
   claim @hold is :button or @control.name == old @control.name
@@ -67,10 +69,12 @@ fn rolled_onto(controls: [Placed], held: Placed, point: Point) -> Placed? {
 // Returns what's left of the grip in a new layout. A new screen disturbs every control, since a
 // rotation changes the numbers that a finger's position is given in.
 pub fn Grip.carried_over(self, controls: [Placed], is_same_screen: Bool) -> Grip? {
+  proved require @hold.suits(@control), every control in controls { control.is_in_range() }
+
   claim if result is some(kept) {
     kept.control.name == @control.name
       and (kept.hold is :button) == (@hold is :button)
-      and if @hold.suits(@control.kind) { kept.fits(controls) }
+      and kept.fits(controls)
   }
 
   control = try controls.first_where(control => control.name == @control.name)
@@ -98,16 +102,19 @@ pub spec fn Grip.presses(self, button: Button) -> Bool {
   }
 }
 
-// Whether the layout has the grip's control, and it's held as that kind of control is.
+// Whether the layout has the grip's control just as the grip does.
 pub spec fn Grip.fits(self, controls: [Placed]) -> Bool {
-  @hold.suits(@control.kind)
-    and any control in controls { control.name == @control.name and @hold.suits(control.kind) }
+  @hold.suits(@control) and any control in controls { control == @control }
 }
 
-pub spec fn Hold.suits(self, kind: Kind) -> Bool {
+// Whether this has the control's kind, settings and size. Only a stick's center may be elsewhere.
+pub spec fn Hold.suits(self, control: Placed) -> Bool {
   match self {
-    :stick(_) => kind is :stick(_)
-    :pad(_) => kind is :pad(_)
-    :button => kind is :button(_)
+    :stick(lever) => control.kind is :stick(stick)
+      and lever.stick == stick
+      and lever.base.radius == control.circle.radius
+    :pad(rocker) =>
+      control.kind is :pad(pad) and rocker.pad == pad and rocker.base == control.circle
+    :button => control.kind is :button(_)
   }
 }

@@ -66,7 +66,7 @@ pub data Placed { name: Text, kind: Kind, circle: Circle, reach: F64 }
 
 pub fn place_on(screen: Screen, hand: Hand, control: Control) -> Placed {
   claim result.name == control.name and identical(result.kind, control.kind)
-  claim 1e-7 <= result.circle.radius <= 1e9
+  claim result.is_in_range()
 
   Control { name, kind, place, diameter, reach } = control
   scale = screen.pixels_per_mm
@@ -105,4 +105,12 @@ pub spec fn has_unique_names(controls: [Control]) -> Bool {
   every i in 0..controls.size {
     every j in 0..i { controls[i].name != controls[j].name }
   }
+}
+
+// These bounds follow from the ranges of the sizes, and rule out a NaN or an infinity.
+pub spec fn Placed.is_in_range(self) -> Bool {
+  1e-7 <= @circle.radius <= 1e9
+    and 0.0 <= @reach <= 2e9
+    and @circle.center.x.abs() <= 1e10
+    and @circle.center.y.abs() <= 1e10
 }

@@ -1,4 +1,4 @@
-import thumbs { Button, Centering, Control, Controls, DuplicateName, Place, Screen }
+import thumbs { Button, Centering, Control, Controls, DuplicateName, Place, Screen, Stick }
 import vectors { vec2 }
 import ./helpers { at, is_near, phone }
 
@@ -123,4 +123,43 @@ test "a new screen disturbs a control once, and not on every frame" {
   controls.touch(1, 1200.0, 500.0)
   controls.set_screen(wider)
   expect controls.take_changes() == [:pressed(boost)]
+}
+
+// The rover's layout, with this control in place of the one that has its name.
+fn rover_with(changed: Control) -> List<Control> {
+  rover().map(control => if control.name == changed.name { changed } else { control })
+}
+
+test "a held button or pad is released by a new setting, even where its circle is the same" {
+  (changed, released) = each(
+    (thumbs.button("boost", at(1200.0, 500.0), group: "face"), boost),
+    (thumbs.button("boost", at(1200.0, 500.0), reach: 5.0), boost),
+    (thumbs.pad("pan", at(1000.0, 200.0), ways: :four), pan_left),
+    (thumbs.pad("pan", at(1000.0, 200.0), dead_zone: 0.3), pan_left),
+    (thumbs.pad("pan", at(1000.0, 200.0), reach: 5.0), pan_left),
+  )
+
+  var controls = driving()
+  controls.set_layout(rover_with(changed))
+  expect controls.take_changes() == [:released(released, :layout_changed)]
+  expect [1, 2, 3].all(finger => controls.owned_by(finger) != changed.name)
+  expect is_near(controls.tilt("drive"), 0.0, 0.5)
+}
+
+test "a held stick starts again from zero with its new size and settings" {
+  drive = rover()[0]
+
+  // Each has what it reads after a push of 150 pixels, and back to 75. The old stick reads 0.25.
+  (changed, tilt) = each(
+    (Control { ..drive, diameter: 30.0 }, 0.5),
+    (Control { ..drive, kind: :stick(Stick { centering: :floating, dead_zone: 0.0 }) }, 0.75),
+    (Control { ..drive, kind: :stick(Stick { centering: :dragged, dead_zone: 0.2 }) }, 0.0625),
+    (Control { ..drive, reach: 5.0 }, 0.25),
+  )
+
+  var controls = driving()
+  controls.set_layout(rover_with(changed))
+  expect controls.owned_by(1) == "drive" and controls.tilt("drive") == zero
+  for x in [300.0, 450.0, 375.0] { controls.move(1, x, 450.0) }
+  expect is_near(controls.tilt("drive"), tilt, 0.0) and controls.take_changes().is_empty()
 }
