@@ -1,6 +1,6 @@
 // The laws that span several calls, or that are stated in a caller's terms. Nothing imports this.
 import ./src/presses { ends_pressed, takes_turns }
-import ./thumbs { Button, Controls }
+import ./thumbs { Button, Control, Controls, Hand, Screen }
 
 // In all the changes that a caller has taken or has yet to take, each button's presses and releases
 // alternate, starting with a press. The last is a press only if the button is down.
@@ -42,5 +42,51 @@ pub fn another_finger_cant_steer(
     :move(x, y) => controls.move(finger, x, y)
     :lift => controls.lift(finger)
     :cancel => controls.cancel(finger)
+  }
+}
+
+pub type Rearrangement = layout(List<Control>) | screen(Screen) | hand(Hand)
+
+// A control that a layout change leaves as it was keeps its fingers, reads as it did, and is
+// neither pressed nor released.
+pub fn an_unchanged_control_isnt_disturbed(
+  edit controls: Controls,
+  rearrangement: Rearrangement,
+  control: Control,
+) {
+  claim if controls.has_unchanged(old controls, control) {
+    every finger: Int {
+      (controls.owned_by(finger) == control.name)
+        == ((old controls).owned_by(finger) == control.name)
+    }
+  }
+
+  claim if controls.has_unchanged(old controls, control) {
+    identical(controls.tilt(control.name), (old controls).tilt(control.name))
+  }
+
+  claim if controls.has_unchanged(old controls, control) {
+    every button: Button {
+      if is_part_of(button, control) { controls.is_down(button) == (old controls).is_down(button) }
+    }
+  }
+
+  claim if controls.has_unchanged(old controls, control) {
+    every at in (old controls).history().size..controls.history().size {
+      controls.history()[at] is :released(button, :layout_changed)
+        and not is_part_of(button, control)
+    }
+  }
+
+  match rearrangement {
+    :layout(layout) => controls.set_layout(layout)
+    :screen(screen) => controls.set_screen(screen)
+    :hand(hand) => controls.set_hand(hand)
+  }
+}
+
+spec fn is_part_of(button: Button, control: Control) -> Bool {
+  match button {
+    :button(name) | :pad(name, _) => name == control.name
   }
 }

@@ -118,6 +118,10 @@ pub type Controls {
   claim every pub method except [touch, lift, cancel, cancel_all] { @keeps_sticks(old self) }
   // Only a finger that lands or moves can press a button or push a stick.
   claim every pub method except [touch, move] { @starts_nothing(old self) }
+  // A layout change disturbs the controls that it changes, and no others.
+  claim every pub method except [touch, move, lift, cancel, cancel_all] {
+    @spares_the_unchanged(old self) and @lets_go_of_the_changed(old self)
+  }
   // Whatever happens, the changes that have been reported are only added to.
   claim every pub method { (old self).history().is_prefix_of(@history()) }
   // A change waits until the caller takes it.
@@ -146,6 +150,7 @@ pub fn Controls.new(controls: [Control], screen: Screen, hand: Hand = :right) ->
 pub fn Controls.set_layout(edit self, controls: [Control]) fails DuplicateName {
   claim succeeds == has_unique_names(controls)
   claim if succeeds { identical(@controls, controls) } else { identical(self, old self) }
+  claim @reports(old self, :layout_changed)
 
   check_names(controls)
   @rearrange(controls, @screen, @hand)
@@ -153,12 +158,14 @@ pub fn Controls.set_layout(edit self, controls: [Control]) fails DuplicateName {
 
 pub fn Controls.set_screen(edit self, screen: Screen) {
   claim identical(@screen, screen)
+  claim @reports(old self, :layout_changed)
 
   @rearrange(@controls, screen, @hand)
 }
 
 pub fn Controls.set_hand(edit self, hand: Hand) {
   claim @hand == hand
+  claim @reports(old self, :layout_changed)
 
   @rearrange(@controls, @screen, hand)
 }
@@ -207,6 +214,7 @@ pub fn Controls.move(edit self, finger: Int, x: F64, y: F64) fails BadPosition {
   claim fails == not is_possible(x, y)
   claim if fails { identical(self, old self) }
   claim @leaves_others_alone(old self, finger)
+  claim @reports(old self, :moved)
 
   point = checked_point(x, y)
   edit held = @grips.get(finger) else return
@@ -216,6 +224,7 @@ pub fn Controls.move(edit self, finger: Int, x: F64, y: F64) fails BadPosition {
 
 pub fn Controls.lift(edit self, finger: Int) {
   claim @owned_by(finger) is none and @leaves_others_alone(old self, finger)
+  claim @reports(old self, :lifted)
 
   @let_go(finger, :lifted)
 }
@@ -223,6 +232,7 @@ pub fn Controls.lift(edit self, finger: Int) {
 // The system took the touch away, as it does for one of its own gestures.
 pub fn Controls.cancel(edit self, finger: Int) {
   claim @owned_by(finger) is none and @leaves_others_alone(old self, finger)
+  claim @reports(old self, :canceled)
 
   @let_go(finger, :canceled)
 }
@@ -230,6 +240,7 @@ pub fn Controls.cancel(edit self, finger: Int) {
 // Call this when the app loses the focus, since it may never hear that the fingers lifted.
 pub fn Controls.cancel_all(edit self) {
   claim every finger: Int { @owned_by(finger) is none }
+  claim @reports(old self, :canceled)
 
   @grips.clear()
   @presses.settle([], :canceled)
@@ -362,6 +373,42 @@ spec fn Controls.starts_nothing(self, before: Controls) -> Bool {
     and every name: Text {
       is_zero(@tilt(name)) or identical(@tilt(name), before.tilt(name))
     }
+}
+
+// Whether the control is in both layouts, on the same screen, and hasn't been mirrored.
+internal spec fn Controls.has_unchanged(self, before: Controls, control: Control) -> Bool {
+  @has(control)
+    and before.has(control)
+    and identical(@screen, before.screen)
+    and (@hand == before.hand or not control.place.is_mirrored)
+}
+
+internal spec fn Controls.has(self, control: Control) -> Bool {
+  any laid_out in @controls { identical(laid_out, control) }
+}
+
+spec fn Controls.spares_the_unchanged(self, before: Controls) -> Bool {
+  every finger: Int {
+    every control in @controls {
+      if before.owned_by(finger) == control.name and @has_unchanged(before, control) {
+        identical(@grips.get(finger), before.grips.get(finger))
+      }
+    }
+  }
+}
+
+// Whether each finger that owns a control had it before, and either it lies as it did on the same
+// screen, or it's a stick that's waiting to hear where its thumb is.
+spec fn Controls.lets_go_of_the_changed(self, before: Controls) -> Bool {
+  every finger, held in @grips {
+    before.owned_by(finger) == held.control.name
+      and ((@screen == before.screen and identical(before.grips.get(finger), held))
+        or (held.hold is :stick(lever) and lever.thumb is none))
+  }
+}
+
+spec fn Controls.reports(self, before: Controls, cause: Cause) -> Bool {
+  @presses.reports_only_differences(before.presses, cause)
 }
 
 spec fn is_possible(x: F64, y: F64) -> Bool { x.abs() <= 1e9 and y.abs() <= 1e9 }

@@ -27,12 +27,23 @@ pub fn Presses.new() -> Presses { Presses {} }
 pub fn Presses.settle(edit self, held: [Button], cause: Cause) {
   claim every button: Button { @down.has(button) == held.has(button) }
   claim identical(@taken, old @taken) and (old @pending).is_prefix_of(@pending)
+  claim @reports_only_differences(old self, cause)
 
   were_down = @down
   for button in were_down {
     invariant every other: Button {
       if @down.has(other) { held.has(other) or _rest.has(other) }
     }
+
+    invariant every other: Button {
+      if @down.has(other) {
+        were_down.has(other)
+      } else {
+        not (were_down.has(other) and held.has(other))
+      }
+    }
+
+    invariant @reports_only_differences(old self, cause)
 
     if not held.has(button) { @release(button, cause) }
   }
@@ -43,6 +54,11 @@ pub fn Presses.settle(edit self, held: [Button], cause: Cause) {
     }
 
     invariant every i in 0..at { @down.has(held[i]) }
+    invariant every other: Button {
+      if were_down.has(other) and held.has(other) { @down.has(other) }
+    }
+
+    invariant @reports_only_differences(old self, cause)
 
     @press(button)
   }
@@ -78,6 +94,17 @@ pub fn Presses.take_changes(edit self) -> List<Change> {
 
   @taken = proof_only(@taken + @pending)
   replace(edit @pending, [])
+}
+
+// Whether each change since `before` is of a button that's now the other way, so that none was
+// released only to be pressed again, and whether each release has this cause.
+pub spec fn Presses.reports_only_differences(self, before: Presses, cause: Cause) -> Bool {
+  every at in before.pending.size..@pending.size {
+    match @pending[at] {
+      :pressed(button) => @down.has(button) and not before.down.has(button)
+      :released(button, why) => before.down.has(button) and not @down.has(button) and why == cause
+    }
+  }
 }
 
 // Whether the last thing that happened to the button was a press.
