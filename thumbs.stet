@@ -3,8 +3,8 @@
 pub module
 
 import vectors { Vec2, vec2 }
-import ./src/geometry { Coordinate, Point, is_zero }
-import ./src/grip { Grip, target }
+import ./src/geometry { Coordinate, Point, is_possible, is_zero }
+import ./src/grip { Grip, is_aimed_at, reaches, target }
 import ./src/layout { Placed, has_unique_names, place_on }
 import ./src/pad as pads
 import ./src/presses { Presses }
@@ -188,6 +188,14 @@ pub fn Controls.touch(edit self, finger: Int, x: F64, y: F64) fails BadPosition 
   claim if fails { identical(self, old self) }
   claim @leaves_others_alone(old self, finger)
 
+  // The finger gets the control that it was aimed at, unless that's another finger's stick or pad.
+  claim every at, control in @placed {
+    if succeeds {
+      (@owned_by(finger) == control.name)
+        == (is_aimed_at(@placed, at, vec2(x, y)) and (old self).is_open_to(finger, control))
+    }
+  }
+
   // A floating stick reads zero at the moment that it's touched.
   claim every control in @controls {
     if succeeds
@@ -205,6 +213,12 @@ pub fn Controls.touch(edit self, finger: Int, x: F64, y: F64) fails BadPosition 
   // Only a button can be shared. The finger doesn't get the next nearest control in its place,
   // since that isn't what it was aimed at.
   if control.kind is not :button(_) and @grip_on(control.name) is not none { return }
+
+  // With this step, the proof that only buttons are shared needs no long search.
+  prove every _, rival in @grips {
+    rival.control.name != control.name or (rival.hold is :button and control.kind is :button(_))
+  }
+
   @grips[finger] = Grip(control, point)
   @presses.settle(held_buttons(@grips), :lifted)
 }
@@ -351,6 +365,11 @@ spec fn Controls.has_stick(self, name: Str) -> Bool {
   any control in @controls { control.name == name and control.kind is :stick(_) }
 }
 
+spec fn Controls.is_open_to(self, finger: Int, control: Placed) -> Bool {
+  control.kind is :button(_)
+    or every other: Int { other == finger or @owned_by(other) != control.name }
+}
+
 spec fn Controls.keeps_sticks(self, before: Controls) -> Bool {
   every finger: Int {
     if before.owned_by(finger) is some(name) and before.has_stick(name) and @has_stick(name) {
@@ -410,8 +429,6 @@ spec fn Controls.lets_go_of_the_changed(self, before: Controls) -> Bool {
 spec fn Controls.reports(self, before: Controls, cause: Cause) -> Bool {
   @presses.reports_only_differences(before.presses, cause)
 }
-
-spec fn is_possible(x: F64, y: F64) -> Bool { x.abs() <= 1e9 and y.abs() <= 1e9 }
 
 spec fn is_held(grips: Map<Int, Grip>, pressable: Button) -> Bool {
   any _, held in grips { held.presses(pressable) }

@@ -17,3 +17,5 @@ pub fn Circle.nearest_to(self, point: Point) -> Point {
 }
 
 pub spec fn is_zero(vector: Vec2<F64>) -> Bool { vector.x == 0.0 and vector.y == 0.0 }
+
+pub spec fn is_possible(x: F64, y: F64) -> Bool { x.abs() <= 1e9 and y.abs() <= 1e9 }

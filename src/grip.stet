@@ -1,5 +1,5 @@
 // What one finger owns, and how it gets it.
-import ./geometry { Point }
+import ./geometry { Point, is_possible }
 import ./layout { Kind, Placed }
 import ./pad { Rocker }
 import ./presses { Button }
@@ -15,9 +15,16 @@ const roll_share = 0.85
 
 // Returns the control that a finger landing here was aimed at.
 pub fn target(controls: [Placed], point: Point) -> Placed? {
+  proved require is_possible(point.x, point.y), every control in controls { control.is_in_range() }
+
+  claim (result is none) == every control in controls { not reaches(control, point) }
   claim if result is some(found) {
-    any control in controls { identical(control, found) }
+    any at, control in controls {
+      identical(control, found) and is_aimed_at(controls, at, point)
+    }
   }
+
+  prove every control in controls { 0.0 <= radii(control, point) <= 1e20 }
 
   controls
     .filter(control => is_in_reach(control, point))
@@ -46,6 +53,7 @@ pub fn Grip.new(control: Placed, point: Point) -> Grip {
 
 pub fn Grip.follow(edit self, controls: [Placed], point: Point) {
   proved require @fits(controls), every control in controls { control.is_in_range() }
+  proved require is_possible(point.x, point.y)
 
   claim @fits(controls)
   claim (@hold is :stick(_)) == (old @hold is :stick(_))
@@ -61,6 +69,8 @@ pub fn Grip.follow(edit self, controls: [Placed], point: Point) {
 
 // Returns the button that a thumb has rolled onto, or none if it keeps the one that it holds.
 fn rolled_onto(controls: [Placed], held: Placed, point: Point) -> Placed? {
+  proved require is_possible(point.x, point.y), every control in controls { control.is_in_range() }
+
   if held.kind is not :button(some(_)) { return none }
   next = try target(controls.filter(control => control.kind == held.kind), point)
   if radii_away(next, point) < radii_away(held, point) * roll_share { next } else { none }
@@ -117,4 +127,27 @@ pub spec fn Hold.suits(self, control: Placed) -> Bool {
       control.kind is :pad(pad) and rocker.pad == pad and rocker.base == control.circle
     :button => control.kind is :button(_)
   }
+}
+
+// Whether the control at this index is in reach, and is the fewest of its own radii away of those
+// that are. A tie goes to the earlier.
+pub spec fn is_aimed_at(controls: [Placed], at: Int, point: Point) -> Bool {
+  0 <= at < controls.size and reaches(controls[at], point) and every other, rival in controls {
+    if reaches(rival, point) {
+      if other < at {
+        radii(controls[at], point) < radii(rival, point)
+      } else {
+        radii(controls[at], point) <= radii(rival, point)
+      }
+    }
+  }
+}
+
+// The claims measure for themselves, so that a slip in the code's measures can't change them too.
+pub spec fn reaches(control: Placed, point: Point) -> Bool {
+  (point - control.circle.center).length() <= control.circle.radius + control.reach
+}
+
+spec fn radii(control: Placed, point: Point) -> F64 {
+  (point - control.circle.center).length() / control.circle.radius
 }

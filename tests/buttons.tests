@@ -1,4 +1,4 @@
-import thumbs { BadPosition, Button, Controls, DuplicateName }
+import thumbs { BadPosition, Button, Control, Controls, DuplicateName }
 import ./helpers { at, phone }
 
 const jump = Button.button("jump")
@@ -99,4 +99,21 @@ test "a touch at an impossible position changes nothing" {
 test "two controls can't share a name" {
   twins = [thumbs.button("a", at(100.0, 100.0)), thumbs.button("a", at(900.0, 100.0))]
   expect Controls(twins, phone) fails DuplicateName { name: "a" }
+}
+
+test "a tie goes to the earlier in the layout" {
+  // The finger is 1.2 radii from each.
+  layout: List<Control> = [
+    thumbs.button("jump", at(1000.0, 500.0), diameter: 10.0),
+    each(
+      thumbs.button("fire", at(1120.0, 500.0), diameter: 10.0),
+      thumbs.pad("pan", at(1180.0, 500.0), diameter: 20.0),
+      thumbs.stick("drive", at(1000.0, 500.0), diameter: 10.0),
+    ),
+  ]
+
+  ordered = each(layout, layout.reversed())
+  var controls = Controls(ordered, phone)
+  controls.touch(1, 1060.0, 500.0)
+  expect controls.owned_by(1) == ordered[0].name
 }
