@@ -3,6 +3,7 @@
 ## Open questions
 - **Does a layout change take a stick from its finger?** The spec says that a finger keeps a stick until it lifts. Here it does so through any layout that still has a stick of that name, and loses it only if the stick is removed.
 - **Does a thumb that's between two buttons press both?** Here it doesn't. A finger owns one control at a time, so a roll releases one button and presses the next.
+- **Is a roll between buttons of different sizes measured in pixels or in radii?** The spec doesn't say. Here it's in each button's own radii, as a landing is. In pixels, a thumb that's inside a large button could roll onto a small one that it's outside.
 
 ## Rules that must always hold
 1. Once my thumb has a stick, it keeps it until it lifts, wherever it wanders, and no other finger can steer it.
@@ -19,7 +20,7 @@
 - If that's a stick or a pad that another finger has, the new finger gets nothing, even after the other lifts.
 - Fingers can share a button. The first presses it and the last releases it, and the release has the last one's cause.
 - A finger keeps its pad or its button wherever it wanders, unless it rolls onto another button of the same group.
-- A thumb rolls when it's in reach of the next button, and under 85% as far from it as from the one that it holds.
+- A thumb rolls when it's in reach of the next button, and under 85% as far from it as from the one that it holds. Each distance is from the center, in that button's own radii. Among several, it gets the nearest, and a tie goes to the earlier in the layout.
 - A pad's direction lasts 7 degrees into the next sector, and a quarter of the way into the dead zone.
 - When one event both releases and presses, the releases are reported first.
 - A finger that lands while it's already down has its earlier touch canceled. A move, lift or cancel of an unknown finger is ignored.

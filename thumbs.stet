@@ -4,7 +4,7 @@ pub module
 
 import vectors { Vec2, vec2 }
 import ./src/geometry { Coordinate, Point, is_possible, is_zero }
-import ./src/grip { Grip, is_aimed_at, reaches, target }
+import ./src/grip { Grip, is_aimed_at, rolls_by_the_rule, target }
 import ./src/layout { Placed, has_unique_names, place_on }
 import ./src/pad as pads
 import ./src/presses { Presses }
@@ -229,6 +229,17 @@ pub fn Controls.move(edit self, finger: Int, x: F64, y: F64) fails BadPosition {
   claim if fails { identical(self, old self) }
   claim @leaves_others_alone(old self, finger)
   claim @reports(old self, :moved)
+
+  // A finger keeps its stick or its pad, or its lack of a control, and only leaves a button by a
+  // roll.
+  claim if (old @grips).get(finger) is some(was) and was.hold is :button {
+    if succeeds {
+      @grips.get(finger) is some(now)
+        and rolls_by_the_rule(@placed, was.control, now.control, vec2(x, y))
+    }
+  } else {
+    @owned_by(finger) == (old self).owned_by(finger)
+  }
 
   point = checked_point(x, y)
   edit held = @grips.get(finger) else return

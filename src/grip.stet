@@ -59,6 +59,7 @@ pub fn Grip.follow(edit self, controls: [Placed], point: Point) {
   claim (@hold is :stick(_)) == (old @hold is :stick(_))
     and (@hold is :button) == (old @hold is :button)
   claim @hold is :button or @control.name == old @control.name
+  claim if @hold is :button { rolls_by_the_rule(controls, old @control, @control, point) }
 
   match edit @hold {
     :stick(lever) => lever.follow(point)
@@ -71,6 +72,11 @@ pub fn Grip.follow(edit self, controls: [Placed], point: Point) {
 fn rolled_onto(controls: [Placed], held: Placed, point: Point) -> Placed? {
   proved require is_possible(point.x, point.y), every control in controls { control.is_in_range() }
 
+  proved require held.is_in_range()
+
+  claim rolls_by_the_rule(controls, held, result else held, point)
+
+  prove every control in controls { 0.0 <= radii(control, point) <= 1e20 }
   if held.kind is not :button(some(_)) { return none }
   next = try target(controls.filter(control => control.kind == held.kind), point)
   if radii_away(next, point) < radii_away(held, point) * roll_share { next } else { none }
@@ -143,8 +149,30 @@ pub spec fn is_aimed_at(controls: [Placed], at: Int, point: Point) -> Bool {
   }
 }
 
+// Whether a thumb that held one button, and has moved to the point, is right to have the other now.
+// It has the nearest that it can roll onto, or the same one if there's none.
+pub spec fn rolls_by_the_rule(controls: [Placed], held: Placed, now: Placed, point: Point) -> Bool {
+  if any next in controls { can_roll(held, next, point) } {
+    (any next in controls { identical(next, now) })
+      and can_roll(held, now, point)
+      and every rival in controls {
+        if can_roll(held, rival, point) { radii(now, point) <= radii(rival, point) }
+      }
+  } else {
+    identical(now, held)
+  }
+}
+
+spec fn can_roll(held: Placed, next: Placed, point: Point) -> Bool {
+  held.kind is :button(some(group))
+    and next.kind is :button(some(next_group))
+    and next_group == group
+    and reaches(next, point)
+    and radii(next, point) < radii(held, point) * 0.85
+}
+
 // The claims measure for themselves, so that a slip in the code's measures can't change them too.
-pub spec fn reaches(control: Placed, point: Point) -> Bool {
+spec fn reaches(control: Placed, point: Point) -> Bool {
   (point - control.circle.center).length() <= control.circle.radius + control.reach
 }
 

@@ -69,3 +69,43 @@ test "rolling over a button that another finger holds leaves it down" {
   controls.move(1, 100.0, 400.0)
   expect controls.take_changes() == [:released(a, :moved), :pressed(a)] and controls.is_down(b)
 }
+
+// Measured in pixels, it would roll on at 382 and back at 368.
+test "a roll is measured in each button's own radii" {
+  var controls = Controls(
+    [
+      thumbs.button("large", at(300.0, 400.0), diameter: 20.0, reach: 10.0, group: "face"),
+      thumbs.button("small", at(450.0, 400.0), diameter: 10.0, reach: 10.0, group: "face"),
+    ],
+    phone,
+  )
+
+  controls.touch(1, 300.0, 400.0)
+  for (x, name) in [(405.0, "large"), (406.0, "small"), (395.0, "small"), (394.0, "large")] {
+    controls.move(1, x, 400.0)
+    expect controls.owned_by(1) == name
+  }
+}
+
+test "a thumb doesn't roll until the next button is in reach" {
+  var controls = row()
+  controls.touch(1, 100.0, 400.0)
+  for (y, name) in [(491.0, "a"), (490.0, "b")] {
+    controls.move(1, 220.0, y)
+    expect controls.owned_by(1) == name
+  }
+}
+
+test "a roll that's tied between two buttons goes to the earlier in the layout" {
+  (upper, lower) = each(("a", "b"), ("b", "a"))
+  layout = [
+    thumbs.button(upper, at(400.0, 350.0), group: "face"),
+    thumbs.button(lower, at(400.0, 450.0), group: "face"),
+    thumbs.button("c", at(200.0, 400.0), group: "face"),
+  ].sorted_by(control => control.name)
+
+  var controls = Controls(layout, phone)
+  controls.touch(1, 200.0, 400.0)
+  controls.move(1, 400.0, 400.0)
+  expect controls.owned_by(1) == "a"
+}
