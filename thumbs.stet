@@ -9,7 +9,7 @@ import ./src/layout { Placed, has_unique_names, place_on }
 import ./src/pad as pads
 import ./src/presses { Presses }
 import ./src/shapes { shapes_of }
-import ./src/stick as sticks
+import ./src/stick as sticks { is_within_full_tilt }
 
 pub type Millimeters = layout.Millimeters
 pub type Diameter = layout.Diameter
@@ -290,6 +290,7 @@ pub fn Controls.is_down(self, pressable: Button) -> Bool { @presses.down.has(pre
 // Returns how a stick is pushed, with x rightward, y upward and a length of at most 1. It's zero if
 // no finger is on the stick, or the layout has no such stick.
 pub fn Controls.tilt(self, name: Str) -> Vec2<F64> {
+  claim is_within_full_tilt(result)
   claim is_zero(result)
     or any _, held in @grips { held.control.name == name and held.hold is :stick(_) }
   claim every _, held in @grips {

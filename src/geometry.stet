@@ -19,3 +19,8 @@ pub fn Circle.nearest_to(self, point: Point) -> Point {
 pub spec fn is_zero(vector: Vec2<F64>) -> Bool { vector.x == 0.0 and vector.y == 0.0 }
 
 pub spec fn is_possible(x: F64, y: F64) -> Bool { x.abs() <= 1e9 and y.abs() <= 1e9 }
+
+// These bounds follow from the ranges of the sizes, and rule out a NaN or an infinity.
+pub spec fn Circle.is_in_range(self) -> Bool {
+  1e-7 <= @radius <= 1e9 and @center.x.abs() <= 1e10 and @center.y.abs() <= 1e10
+}

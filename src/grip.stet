@@ -128,6 +128,7 @@ pub spec fn Hold.suits(self, control: Placed) -> Bool {
   match self {
     :stick(lever) => control.kind is :stick(stick)
       and lever.stick == stick
+      and lever.is_in_range()
       and lever.base.radius == control.circle.radius
     :pad(rocker) =>
       control.kind is :pad(pad) and rocker.pad == pad and rocker.base == control.circle

@@ -107,10 +107,4 @@ pub spec fn has_unique_names(controls: [Control]) -> Bool {
   }
 }
 
-// These bounds follow from the ranges of the sizes, and rule out a NaN or an infinity.
-pub spec fn Placed.is_in_range(self) -> Bool {
-  1e-7 <= @circle.radius <= 1e9
-    and 0.0 <= @reach <= 2e9
-    and @circle.center.x.abs() <= 1e10
-    and @circle.center.y.abs() <= 1e10
-}
+pub spec fn Placed.is_in_range(self) -> Bool { @circle.is_in_range() and 0.0 <= @reach <= 2e9 }

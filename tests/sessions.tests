@@ -116,7 +116,7 @@ fn Session.check_changes(edit self, step: Step) {
 
 fn Session.check_stick(self, name: Str, before: Session, step: Step) {
   tilt = @controls.tilt(name)
-  expect tilt.length() <= 1.0 + 1e-12
+  expect tilt.length() <= 1.0
   if not @has_stick(name) or @owners(name).is_empty() {
     expect tilt == zero
   } else {

@@ -156,7 +156,7 @@ test "no size, screen or path tilts a stick past full" (
   expect controls.owned_by(1) == "drive"
   for (x, y) in path {
     controls.move(1, x, y)
-    expect controls.tilt("drive").length() <= 1.0 + 1e-12
+    expect controls.tilt("drive").length() <= 1.0
     :circle(center, _) = controls.shapes()[0].outline else panic("a stick's base is a circle")
     expect center.is_finite()
   }
@@ -169,4 +169,18 @@ test "the smallest of moves gives a tilt that's a number" {
   tiny = each(5e-324, 1e-200, 2e-162, 1e-155)
   controls.move(1, tiny, tiny)
   expect is_near(controls.tilt("drive"), 0.0, 0.0)
+}
+
+// Rounding once took some of these a hair past 1, such as 76 right and 116 up.
+test "no direction reads past full tilt, even by rounding" {
+  var controls = rover(:floating)
+  controls.touch(1, 300.0, 400.0)
+  for right in 0..=150 {
+    for up in 0..=150 {
+      controls.move(1, 300.0 + F64(right), 400.0 - F64(up))
+      tilt = controls.tilt("drive")
+      expect tilt.length() <= 1.0 and tilt.length_squared() <= 1.0
+      expect tilt.x <= 1.0 and tilt.y <= 1.0
+    }
+  }
 }
