@@ -1,4 +1,5 @@
 // The laws that span several calls, or that are stated in a caller's terms. Nothing imports this.
+import ./src/layout { place_on }
 import ./src/presses { ends_pressed, takes_turns }
 import ./thumbs { Button, Control, Controls, Hand, Screen }
 
@@ -89,4 +90,22 @@ spec fn is_part_of(button: Button, control: Control) -> Bool {
   match button {
     :button(name) | :pad(name, _) => name == control.name
   }
+}
+
+// For the left hand, a control is as far from the usable glass's left edge as it was from its right
+// edge, and nothing else about it changes. Controls claims that each one lies where this puts it.
+pub proof fn the_left_hand_gets_the_mirror_image(screen: Screen, control: Control) {
+  spec right = place_on(screen, :right, control)
+  spec left = place_on(screen, :left, control)
+  spec was_from_right = screen.width - screen.insets.right - right.circle.center.x
+  spec is_from_left = left.circle.center.x - screen.insets.left
+
+  claim if control.place.is_mirrored {
+    (is_from_left - was_from_right).abs() <= 1e-4
+  } else {
+    left.circle.center.x == right.circle.center.x
+  }
+
+  claim left.circle.center.y == right.circle.center.y and left.circle.radius == right.circle.radius
+  claim left.kind == right.kind and left.reach == right.reach
 }

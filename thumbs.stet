@@ -196,6 +196,12 @@ pub fn Controls.touch(edit self, finger: Int, x: F64, y: F64) fails BadPosition 
     }
   }
 
+  claim if succeeds { @points_toward(finger, vec2(x, y)) }
+  claim if succeeds and @grips.get(finger) is some(held) and held.hold is :stick(lever) {
+    lever.base.center
+      == if lever.stick.centering == :fixed { held.control.circle.center } else { vec2(x, y) }
+  }
+
   // A floating stick reads zero at the moment that it's touched.
   claim every control in @controls {
     if succeeds
@@ -229,6 +235,15 @@ pub fn Controls.move(edit self, finger: Int, x: F64, y: F64) fails BadPosition {
   claim if fails { identical(self, old self) }
   claim @leaves_others_alone(old self, finger)
   claim @reports(old self, :moved)
+  claim if succeeds { @points_toward(finger, vec2(x, y)) }
+
+  // A stick's center follows by the rule, and the first move after a layout change doesn't push it.
+  claim if succeeds and (old @grips).get(finger) is some(was) and was.hold is :stick(before) {
+    @grips.get(finger) is some(now)
+      and now.hold is :stick(lever)
+      and lever.has_followed(before, vec2(x, y))
+      and if before.thumb is none { is_zero(@tilt(was.control.name)) }
+  }
 
   // A finger keeps its stick or its pad, or its lack of a control, and only leaves a button by a
   // roll.
@@ -435,6 +450,14 @@ spec fn Controls.lets_go_of_the_changed(self, before: Controls) -> Bool {
     before.owned_by(finger) == held.control.name
       and ((@screen == before.screen and identical(before.grips.get(finger), held))
         or (held.hold is :stick(lever) and lever.thumb is none))
+  }
+}
+
+// Whether a finger's stick reads the way that the finger is from its center. The hand plays no
+// part.
+spec fn Controls.points_toward(self, finger: Int, thumb: Point) -> Bool {
+  if @grips.get(finger) is some(held) and held.hold is :stick(lever) {
+    lever.points_toward(thumb, @tilt(held.control.name))
   }
 }
 

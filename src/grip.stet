@@ -42,6 +42,8 @@ fn is_in_reach(control: Placed, point: Point) -> Bool {
 }
 
 pub fn Grip.new(control: Placed, point: Point) -> Grip {
+  proved require control.is_in_range(), is_possible(point.x, point.y)
+
   hold: Hold = match control.kind {
     :stick(stick) => :stick(Lever(stick, control.circle, point))
     :pad(pad) => :pad(Rocker(pad, control.circle, point))

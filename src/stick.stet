@@ -25,9 +25,10 @@ const least_distance = 1e-20
 pub data Lever { stick: Stick, base: Circle, thumb: Point? }
 
 pub fn Lever.new(stick: Stick, home: Circle, thumb: Point) -> Lever {
-  claim if stick.centering != :fixed and thumb.is_finite() and 0.0 <= home.radius <= 1e9 {
-    is_zero(result.tilt())
-  }
+  proved require home.is_in_range(), is_possible(thumb.x, thumb.y)
+
+  claim result.is_in_range()
+  claim if stick.centering != :fixed { is_zero(result.tilt()) }
 
   center = if stick.centering == :fixed { home.center } else { thumb }
   Lever { stick, base: Circle { ..home, center }, thumb }
@@ -36,7 +37,8 @@ pub fn Lever.new(stick: Stick, home: Circle, thumb: Point) -> Lever {
 pub fn Lever.follow(edit self, thumb: Point) {
   proved require @is_in_range(), is_possible(thumb.x, thumb.y)
 
-  claim @is_in_range()
+  claim @is_in_range() and identical(@thumb, some(thumb)) and @has_followed(old self, thumb)
+  claim if old @thumb is none { is_zero(@tilt()) }
 
   // Even a fixed stick comes to the thumb here. Its new home may be across the screen, and would
   // read as a full tilt that nobody asked for.
@@ -51,21 +53,66 @@ pub fn Lever.follow(edit self, thumb: Point) {
 // rim, so there's no jump on leaving the dead zone, and a diagonal is no faster than straight on.
 pub fn Lever.tilt(self) -> Vec2<F64> {
   claim if @is_in_range() { is_within_full_tilt(result) }
+  claim if @is_in_range() and @thumb is some(at) { @points_toward(at, result) }
 
   thumb = @thumb else return Vec2.zero()
   offset = vec2(thumb.x - @base.center.x, @base.center.y - thumb.y)
+  tilt_at(offset, @base.radius * @stick.dead_zone, @base.radius)
+}
+
+fn tilt_at(offset: Vec2<F64>, dead: F64, radius: F64) -> Vec2<F64> {
+  spec is_in_range = offset.x.abs() <= 2e10
+    and offset.y.abs() <= 2e10
+    and 0.0 <= dead <= 1e9
+    and 1e-10 <= radius - dead <= 2e9
+
+  claim if is_in_range { is_within_full_tilt(result) }
+  claim if is_in_range {
+    agrees(result.x, offset.x, dead) and agrees(result.y, offset.y, dead)
+  }
+
+  claim if is_zero(offset) { is_zero(result) }
+
   distance = offset.length()
-  dead = @base.radius * @stick.dead_zone
+  prove if is_in_range {
+    offset.x.abs() <= distance + 1e-4 and offset.y.abs() <= distance + 1e-4
+  }
+
+  prove if is_in_range and (offset.x.abs() > dead + 1e-3 or offset.y.abs() > dead + 1e-3) {
+    distance - dead >= 1e-4 and distance >= 1e-4
+  }
+
   if distance <= dead or distance < least_distance { return Vec2.zero() }
   direction = offset / distance
-  share = min((distance - dead) / (@base.radius - dead), 1.0)
-  prove if @is_in_range() { 0.0 <= share <= 1.0 }
-  prove if @is_in_range() { direction.length_squared() <= 1.0 + 2e-15 }
-  tilt = direction * share
-  prove if @is_in_range() { tilt.length_squared() <= 1.0 + 4e-15 }
+  share = min((distance - dead) / (radius - dead), 1.0)
+  prove if is_in_range { is_scalable(direction, share) }
+  prove if is_in_range and distance - dead >= 1e-4 { share >= 1e-14 }
+  prove if is_in_range and offset.x.abs() > dead + 1e-3 { direction.x.abs() >= 1e-15 }
+  prove if is_in_range and offset.y.abs() > dead + 1e-3 { direction.y.abs() >= 1e-15 }
+  scaled(direction, share)
+}
 
-  // Rounding can take a full tilt a hair past 1.
+// Rounding can take a full tilt a hair past 1, so this takes it back.
+fn scaled(direction: Vec2<F64>, share: F64) -> Vec2<F64> {
+  claim if is_scalable(direction, share) { is_within_full_tilt(result) }
+  claim if is_scalable(direction, share) {
+    keeps_sign(result.x, direction.x, share) and keeps_sign(result.y, direction.y, share)
+  }
+
+  tilt = direction * share
+  prove if is_scalable(direction, share) { tilt.length_squared() <= 1.0 + 4e-15 }
   if tilt.length_squared() > 1.0 { tilt * (1.0 - 1e-14) } else { tilt }
+}
+
+spec fn is_scalable(direction: Vec2<F64>, share: F64) -> Bool {
+  direction.length_squared() <= 1.0 + 2e-15 and 0.0 <= share <= 1.0
+}
+
+// Whether a product has its factor's sign, and hasn't underflowed unless something was tiny.
+spec fn keeps_sign(product: F64, factor: F64, share: F64) -> Bool {
+  (if factor <= 0.0 { product <= 0.0 })
+    and (if factor >= 0.0 { product >= 0.0 })
+    and (if factor.abs() >= 1e-15 and share >= 1e-14 { product != 0.0 })
 }
 
 pub spec fn is_within_full_tilt(tilt: Vec2<F64>) -> Bool {
@@ -73,6 +120,39 @@ pub spec fn is_within_full_tilt(tilt: Vec2<F64>) -> Bool {
     and tilt.length_squared() <= 1.0
     and tilt.x.abs() <= 1.0
     and tilt.y.abs() <= 1.0
+}
+
+// Whether the tilt is toward the thumb, with y upward.
+pub spec fn Lever.points_toward(self, thumb: Point, tilt: Vec2<F64>) -> Bool {
+  dead = @base.radius * @stick.dead_zone
+  agrees(tilt.x, thumb.x - @base.center.x, dead) and agrees(tilt.y, @base.center.y - thumb.y, dead)
+}
+
+// Whether one axis never reads against the thumb, and reads with it once it's clear of the dead
+// zone.
+spec fn agrees(reading: F64, offset: F64, dead: F64) -> Bool {
+  (if offset <= 0.0 { reading <= 0.0 })
+    and (if offset >= 0.0 { reading >= 0.0 })
+    and (if offset < -dead - 1e-3 { reading < 0.0 })
+    and (if offset > dead + 1e-3 { reading > 0.0 })
+}
+
+// Whether the center is where it should be, now that the thumb has moved. It comes to the thumb
+// after a layout change. Otherwise only an overshoot moves it, and never past the thumb.
+pub spec fn Lever.has_followed(self, before: Lever, thumb: Point) -> Bool {
+  was = before.base.center
+  now = @base.center
+  if before.thumb is none {
+    now == thumb
+  } else if @stick.centering == :dragged and (was - thumb).length() > @base.radius {
+    is_on_same_side(now.x, was.x, thumb.x) and is_on_same_side(now.y, was.y, thumb.y)
+  } else {
+    identical(now, was)
+  }
+}
+
+spec fn is_on_same_side(now: F64, was: F64, thumb: F64) -> Bool {
+  (if was <= thumb { now <= thumb }) and (if was >= thumb { now >= thumb })
 }
 
 pub spec fn Lever.is_in_range(self) -> Bool {
