@@ -1,0 +1,162 @@
+// A slow, plain version of the package, written from README.md and NOTES.md. It shares only the
+// public types with the real one, and has to stay that way. agreement.tests compares the two.
+import thumbs { Button, Control, Direction, Hand, Screen }
+import vectors { Vec2, vec2 }
+
+// A finger that owns something. `degrees` is the way that a pad is pressed, clockwise from the
+// right.
+pub data Finger { name: Text, center: Vec2<F64>, thumb: Vec2<F64>?, degrees: Int? = none }
+
+pub data Model {
+  layout: List<Control>,
+  screen: Screen,
+  hand: Hand,
+  fingers: Map<Int, Finger> = Map(),
+}
+
+fn Model.named(self, name: Str) -> Control? { @layout.first_where(control => control.name == name) }
+
+pub fn Model.radius(self, control: Control) -> F64 {
+  control.diameter * @screen.pixels_per_mm / 2.0
+}
+
+pub fn Model.home(self, control: Control) -> Vec2<F64> {
+  left = @screen.insets.left
+  right = @screen.width - @screen.insets.right
+  top = @screen.insets.top
+  bottom = @screen.height - @screen.insets.bottom
+  anchor = control.place.anchor.name
+  inward = vec2(control.place.x, control.place.y) * @screen.pixels_per_mm
+  radius = @radius(control)
+  x = along(left, right, anchor.contains("left"), anchor.contains("right"), inward.x, radius)
+  y = along(top, bottom, anchor.contains("top"), anchor.contains("bottom"), inward.y, radius)
+  vec2(if @hand == :left and control.place.is_mirrored { right - (x - left) } else { x }, y)
+}
+
+fn along(low: F64, high: F64, is_low: Bool, is_high: Bool, inward: F64, radius: F64) -> F64 {
+  middle = low + (high - low) / 2.0
+  if high - low < 2.0 * radius { return middle }
+  wanted = if is_low { low + inward } else if is_high { high - inward } else { middle + inward }
+  min(max(wanted, low + radius), high - radius)
+}
+
+fn Model.radii(self, control: Control, point: Vec2<F64>) -> F64 {
+  (point - @home(control)).length() / @radius(control)
+}
+
+fn Model.nearest(self, among: [Control], point: Vec2<F64>) -> Control? {
+  var best: Control? = none
+  for control in among {
+    limit = @radius(control) + control.reach * @screen.pixels_per_mm
+    if (point - @home(control)).length() > limit { continue }
+    if best is some(rival) and @radii(rival, point) <= @radii(control, point) { continue }
+    best = control
+  }
+
+  best
+}
+
+pub fn Model.let_go(edit self, id: Int) { _ = @fingers.swap_remove(id) }
+
+pub fn Model.touch(edit self, id: Int, point: Vec2<F64>) {
+  @let_go(id)
+  control = @nearest(@layout, point) else return
+  if control.kind is not :button(_) and @finger_on(control.name) is not none { return }
+  floats = control.kind is :stick(stick) and stick.centering != :fixed
+  center = if floats { point } else { @home(control) }
+  @fingers[id] = Finger { name: control.name, center, thumb: point }
+  if control.kind is :pad(_) { @move(id, point) }
+}
+
+pub fn Model.move(edit self, id: Int, point: Vec2<F64>) {
+  var finger = @fingers.get(id) else return
+  control = @named(finger.name) else panic("a finger's control is in the layout")
+  if finger.thumb is none { finger.center = point }
+  finger.thumb = point
+  offset = point - finger.center
+  radius = @radius(control)
+  match control.kind {
+    :stick(stick) => if stick.centering == :dragged and offset.length() > radius {
+      finger.center = point - offset * (radius / offset.length())
+    }
+    :pad(pad) => {
+      dead = radius * pad.dead_zone * if finger.degrees is none { 1.0 } else { 0.75 }
+      sector = if pad.ways == :four { 90 } else { 45 }
+      finger.degrees = if offset.length() <= dead {
+        none
+      } else {
+        heading(offset, sector, finger.degrees)
+      }
+    }
+    :button(none) => {}
+    :button(some(_)) => {
+      group = @layout.filter(other => other.kind == control.kind)
+      if @nearest(group, point) is some(next)
+          and @radii(next, point) < 0.85 * @radii(control, point) {
+        finger.name = next.name
+      }
+    }
+  }
+
+  @fingers[id] = finger
+}
+
+fn heading(offset: Vec2<F64>, sector: Int, held: Int?) -> Int {
+  degrees = offset.y.atan2(offset.x).to_degrees()
+  if held is some(was) and degrees_apart(degrees, was) <= F64(sector) / 2.0 + 7.0 { return was }
+  var best = 0
+  for other in 0..360 by sector {
+    if degrees_apart(degrees, other) < degrees_apart(degrees, best) { best = other }
+  }
+
+  best
+}
+
+fn degrees_apart(a: F64, b: Int) -> F64 {
+  apart = (a - F64(b)).floor_mod(360.0)
+  min(apart, 360.0 - apart)
+}
+
+pub fn Model.rearrange(edit self, layout: [Control], screen: Screen, hand: Hand) {
+  var after = Model { layout, screen, hand }
+  for id, finger in @fingers {
+    was = @named(finger.name) else panic("a finger's control is in the layout")
+    now = after.named(finger.name) else continue
+    is_same = screen == @screen
+      and after.home(now) == @home(was)
+      and Control { ..now, place: was.place } == was
+    if is_same {
+      after.fingers[id] = finger
+    } else if was.kind is :stick(_) and now.kind is :stick(_) {
+      after.fingers[id] = Finger { name: now.name, center: after.home(now), thumb: none }
+    }
+  }
+
+  self = after
+}
+
+pub fn Model.finger_on(self, name: Str) -> Finger? {
+  @fingers.values().first_where(finger => finger.name == name)
+}
+
+pub fn Model.tilt(self, name: Str) -> Vec2<F64> {
+  control = @named(name) else return Vec2.zero()
+  :stick(stick) = control.kind else return Vec2.zero()
+  finger = @finger_on(name) else return Vec2.zero()
+  offset = ((finger.thumb else finger.center) - finger.center) / @radius(control)
+  length = ((offset.length() - stick.dead_zone) / (1.0 - stick.dead_zone)).clamp(0.0, 1.0)
+  vec2(offset.x, -offset.y).normalize_or_zero() * length
+}
+
+pub fn Model.down(self) -> Set<Button> {
+  var down = Set<Button>()
+  for _, finger in @fingers {
+    if @named(finger.name)?.kind is some(:button(_)) { down.add(:button(finger.name)) }
+    degrees = finger.degrees else continue
+    for at, direction in [Direction.right, :down, :left, :up] {
+      if degrees_apart(F64(degrees), at * 90) <= 45.0 { down.add(:pad(finger.name, direction)) }
+    }
+  }
+
+  down
+}
