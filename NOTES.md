@@ -22,6 +22,7 @@
 - A finger keeps its pad or its button wherever it wanders, unless it rolls onto another button of the same group.
 - A thumb rolls when it's in reach of the next button, and under 85% as far from it as from the one that it holds. Each distance is from the center, in that button's own radii. Among several, it gets the nearest, and a tie goes to the earlier in the layout.
 - A pad's direction lasts 7 degrees into the next sector, and a quarter of the way into the dead zone.
+- An exact diagonal on a four-way pad goes to the first of right, down, left and up.
 - When one event both releases and presses, the releases are reported first.
 - A finger that lands while it's already down has its earlier touch canceled. A move, lift or cancel of an unknown finger is ignored.
 - A finger whose control was taken by a layout change owns nothing until it lands again.

@@ -23,6 +23,15 @@ pub proof fn a_pad_never_presses_opposite_ways(controls: Controls, name: Text) {
   claim not (controls.is_down(:pad(name, :up)) and controls.is_down(:pad(name, :down)))
 }
 
+pub proof fn a_four_way_pad_presses_one_way(controls: Controls, control: Control) {
+  require controls.has(control) and control.kind is :pad(settings) and settings.ways == :four
+
+  spec name = control.name
+
+  claim not ((controls.is_down(:pad(name, :left)) or controls.is_down(:pad(name, :right)))
+    and (controls.is_down(:pad(name, :up)) or controls.is_down(:pad(name, :down))))
+}
+
 pub type Act = touch(F64, F64) | move(F64, F64) | lift | cancel
 
 // Whatever one finger does, a stick that another finger owns reads just as it did.

@@ -453,11 +453,17 @@ spec fn Controls.lets_go_of_the_changed(self, before: Controls) -> Bool {
   }
 }
 
-// Whether a finger's stick reads the way that the finger is from its center. The hand plays no
-// part.
+// Whether a finger's stick or pad reads the way that the finger is from its center. The hand plays
+// no part in this.
 spec fn Controls.points_toward(self, finger: Int, thumb: Point) -> Bool {
-  if @grips.get(finger) is some(held) and held.hold is :stick(lever) {
-    lever.points_toward(thumb, @tilt(held.control.name))
+  held = @grips.get(finger) else return true
+  name = held.control.name
+  match held.hold {
+    :stick(lever) => lever.points_toward(thumb, @tilt(name))
+    :pad(rocker) => rocker.points_toward(thumb) and every direction: Direction {
+      @is_down(:pad(name, direction)) == rocker.presses(direction)
+    }
+    :button => true
   }
 }
 

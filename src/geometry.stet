@@ -6,6 +6,10 @@ pub type Point = Vec2<F64>
 // This is far beyond any screen, and near enough that rounding stays well under a pixel.
 pub type Coordinate = F64 where -1e9 <= it <= 1e9
 
+// A thumb that's fewer pixels than this from a center is on it. Much nearer, the squares in its
+// distance underflow, and dividing by that no longer gives a direction.
+pub const least_distance = 1e-20
+
 pub data Circle { center: Point, radius: F64 }
 
 pub fn Circle.distance_from_center(self, point: Point) -> F64 { (point - @center).length() }
@@ -23,4 +27,10 @@ pub spec fn is_possible(x: F64, y: F64) -> Bool { x.abs() <= 1e9 and y.abs() <= 
 // These bounds follow from the ranges of the sizes, and rule out a NaN or an infinity.
 pub spec fn Circle.is_in_range(self) -> Bool {
   1e-7 <= @radius <= 1e9 and @center.x.abs() <= 1e10 and @center.y.abs() <= 1e10
+}
+
+pub proof fn no_axis_is_longer(offset: Vec2<F64>) {
+  require offset.x.abs() <= 2e10, offset.y.abs() <= 2e10
+
+  claim offset.x.abs() <= offset.length() + 1e-4 and offset.y.abs() <= offset.length() + 1e-4
 }

@@ -1,7 +1,7 @@
 // What one finger owns, and how it gets it.
 import ./geometry { Point, is_possible }
 import ./layout { Kind, Placed }
-import ./pad { Rocker }
+import ./pad { Rocker, allows }
 import ./presses { Button }
 import ./stick { Lever }
 
@@ -132,8 +132,10 @@ pub spec fn Hold.suits(self, control: Placed) -> Bool {
       and lever.stick == stick
       and lever.is_in_range()
       and lever.base.radius == control.circle.radius
-    :pad(rocker) =>
-      control.kind is :pad(pad) and rocker.pad == pad and rocker.base == control.circle
+    :pad(rocker) => control.kind is :pad(pad)
+      and rocker.pad == pad
+      and allows(pad.ways, rocker.heading)
+      and rocker.base == control.circle
     :button => control.kind is :button(_)
   }
 }

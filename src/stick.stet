@@ -1,6 +1,6 @@
 // How a stick follows the thumb that's on it.
 import vectors { Vec2, vec2 }
-import ./geometry { Circle, Point, is_possible, is_zero }
+import ./geometry { Circle, Point, is_possible, is_zero, least_distance }
 
 pub type Centering =
   // The center stays where it was laid out.
@@ -15,10 +15,6 @@ pub type Centering =
 pub type DeadZone = F64 where 0.0 <= it <= 0.99
 
 pub data Stick { centering: Centering, dead_zone: DeadZone }
-
-// A thumb that's fewer pixels than this from the center reads zero. Much nearer, the squares in its
-// distance underflow, and dividing by that no longer gives a direction.
-const least_distance = 1e-20
 
 // A stick with a thumb on it. `thumb` is none if the layout has shifted under the thumb since it
 // was last heard from.

@@ -101,3 +101,15 @@ test "a thumb keeps its pad, and a second finger can't press the opposite way" {
   expect controls.owned_by(1) == "walk" and controls.owned_by(2) is none
   expect controls.take_changes() == [:pressed(right)]
 }
+
+test "an exact diagonal on a four-way pad goes to the first of right, down, left and up" {
+  (x, y, direction) = each(
+    (1.0, 1.0, Direction.right),
+    (-1.0, 1.0, Direction.down),
+    (-1.0, -1.0, Direction.left),
+    (1.0, -1.0, Direction.right),
+  )
+  var controls = walker(:four)
+  controls.touch(1, 300.0 + 60.0 * x, 400.0 + 60.0 * y)
+  expect controls.take_changes() == [:pressed(:pad("walk", direction))]
+}
