@@ -11,7 +11,6 @@ proof fn dividing_keeps_the_direction(offset: Vec2<F64>) {
   claim scales(offset.y, offset.x, toward.y) and scales(-offset.y, offset.x, -toward.y)
 
   dividing_gives_a_unit(offset)
-  unit_bounds(toward)
   dividing_keeps_an_axis(offset.x, offset.y, offset.length())
   dividing_keeps_an_axis(offset.y, offset.x, offset.length())
 }
