@@ -78,6 +78,9 @@ test "a heading lasts a little way into the dead zone" {
     (19.0, false),
     (21.0, true),
     (16.0, true),
+    (15.01, true),
+    (14.99, false),
+    (21.0, true),
     (14.0, false),
     (19.0, false),
   ] {

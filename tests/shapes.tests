@@ -1,6 +1,6 @@
 import thumbs { Centering, Controls, Outline, Part, Shape }
 import vectors { vec2 }
-import ./helpers { at, phone }
+import ./helpers { at, is_near, phone }
 
 fn rover(centering: Centering = :dragged) -> Controls {
   Controls(
@@ -87,4 +87,11 @@ test "an arrow points the way that it presses" {
   :triangle(tip, _, _) = arrow.outline else panic("an arrow is a triangle")
   controls.touch(1, tip.x, tip.y)
   expect active_parts(controls) == [:pad_base, arrow.part]
+}
+
+test "an arrow is a triangle that's the same on either side of its direction" {
+  :triangle(tip, one, other) = rover().shapes()[3].outline else panic("an arrow is a triangle")
+  expect is_near(tip, 1000.0, 115.0)
+    and is_near(one, 1028.0, 155.0)
+    and is_near(other, 972.0, 155.0)
 }
