@@ -13,6 +13,8 @@
 5. A stick never reads more than full tilt, and a pad never presses two opposite ways.
 6. A layout change never presses a button or pushes a stick for me.
 7. Changing hands moves the controls to the other side, but left is still left.
+8. The hand, the screen and the layout each last until they're set again.
+9. A layout change doesn't disturb a control that it leaves as it was, and no control keeps its old size or settings.
 
 ## Other rules
 - A finger gets its control when it lands. One that lands on bare glass gets nothing that it later passes over.
@@ -28,3 +30,4 @@
 - A finger whose control was taken by a layout change owns nothing until it lands again.
 - A control that would hang over an edge or an inset is moved in, and one that can't fit is centered. Controls are never shrunk, so they may overlap on a small screen.
 - A floating stick is centered exactly where the thumb lands, even if its base then hangs over an edge.
+- A full tilt that isn't along an axis may read about 1e-14 short of 1, so that rounding never takes it over.

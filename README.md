@@ -74,11 +74,27 @@ These hold after any sequence of calls.
 - **A finger keeps its stick** until its own touch ends, or the layout no longer has that stick. No other finger can own it meanwhile, and nothing that another finger does changes what it reads.
 - **Every press gets exactly one release.** Each button's changes go press, release, press, release, and `take_changes` gives each of them once, in order. A button is down just while a finger holds it, so once the fingers have lifted or been canceled, every press has had its release and every stick reads zero.
 - **A floating or dragged stick reads zero** at the moment that it's touched.
-- **Only a finger that lands or moves starts anything.** After a layout change, nothing is down that wasn't already, and each stick reads as it did or reads zero.
-- **A pad never presses two opposite directions.**
+- **Only a finger that lands or moves starts anything.** After a layout change, nothing is down that wasn't already, and each stick reads as it did or reads zero. A stick that was disturbed still reads zero after its thumb's next move.
+- **A layout change disturbs only what it changes.** A control that's the same in both layouts, on the same screen and not mirrored by the change, keeps its fingers, reads as it did, and is neither released nor pressed. No finger goes on with a control's old size or settings.
+- **The layout, the screen and the hand each last** until they're set again, and the controls are always placed from the latest of all three.
+- **A stick never reads past full tilt,** even by rounding. Its length, its squared length and the size of each axis are at most 1, and are never NaN.
+- **A pad never presses two opposite directions,** and a four-way pad presses just one at a time.
+- **Changing hands mirrors the controls** across the usable glass, to within 0.0001 pixels, apart from those that opt out. Their heights, sizes and settings stay the same.
+- **Left is still left,** for either hand. After a touch or a move, neither axis of a stick reads away from the thumb, and each reads toward it once the thumb is 0.001 pixels past the dead zone along that axis. A pad presses a direction only if the thumb is on that side of its center. It does press it if the thumb is that far past the dead zone, and at least twice as far that way as sideways.
+- **A finger gets the control that it was aimed at:** of those in reach, the fewest of its own radii away, and the earlier in a tie. If that's another finger's stick or pad, it gets nothing.
+- **A thumb rolls** just when a button of its group is in reach and under 85% as many radii away as its own, and then onto a nearest one. No other move changes what a finger owns.
+- **A release says why,** for a lift, a cancel, a move or a layout change, and none of those releases a button only to press it again.
+
+The proofs take the claims of Stet's standard library as given, and stop at the package's methods. They can't tell whether your app passes on every lift.
 
 ## What's only tested
-Which control a finger gets, when a thumb rolls, which way a pad is pressed and why a button was released. A stick's value as the thumb moves, including the drag, the centering after a layout change, and that its length is at most 1, give or take rounding. Where controls are placed for each hand, and the shapes.
+- Where a control lies for the right hand, with its anchor, the insets and the edges. The proofs about aiming, rolling and mirroring start from that place.
+- How far a stick is tilted between zero and full, its exact angle, and how far an overshoot drags its center.
+- Just where a pad's sectors and dead zone end, and the margins that keep it from chattering.
+- Which button gets a roll that's tied, that releases are reported before presses, and that a finger that lands twice releases as `:canceled`.
+- The shapes, and the default sizes.
+
+Besides examples, random sessions on random layouts are compared with tests/model.tests, a plain version that shares no code with the package. Nothing has been tried on a real touchscreen.
 
 ## What's checked as it runs
 A layout with a repeated name fails with `DuplicateName`. A position that's NaN, infinite or over a billion pixels away fails with `BadPosition`. Either failure changes nothing. Sizes have ranged types, so a negative diameter or a density of zero panics where it's written. Check one that comes from outside first, as in `thumbs.Density.of(x)`.
