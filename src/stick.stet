@@ -1,6 +1,6 @@
 // How a stick follows the thumb that's on it.
 import vectors { Vec2, vec2 }
-import ./geometry { Circle, Point, is_possible, is_zero, least_distance }
+import ./geometry { Circle, Point, is_possible, is_zero, least_distance, no_axis_is_longer }
 
 pub type Centering =
   // The center stays where it was laid out.
@@ -56,6 +56,8 @@ pub fn Lever.tilt(self) -> Vec2<F64> {
   tilt_at(offset, @base.radius * @stick.dead_zone, @base.radius)
 }
 
+// The ranges are a condition of the claims and not a `proved require`, since Controls' claims call
+// this from spec functions, and need to know that it returns.
 fn tilt_at(offset: Vec2<F64>, dead: F64, radius: F64) -> Vec2<F64> {
   spec is_in_range = offset.x.abs() <= 2e10
     and offset.y.abs() <= 2e10
@@ -72,6 +74,8 @@ fn tilt_at(offset: Vec2<F64>, dead: F64, radius: F64) -> Vec2<F64> {
   distance = offset.length()
   prove if is_in_range {
     offset.x.abs() <= distance + 1e-4 and offset.y.abs() <= distance + 1e-4
+  } by {
+    no_axis_is_longer(offset)
   }
 
   prove if is_in_range and (offset.x.abs() > dead + 1e-3 or offset.y.abs() > dead + 1e-3) {
