@@ -89,6 +89,14 @@ test "a heading lasts a little way into the dead zone" {
   }
 }
 
+test "a thumb that comes back to rest in the dead zone presses nothing new" {
+  var controls = walker(each(Ways.all))
+  controls.touch(1, 380.0, 400.0)
+  (x, y) = each((282.0, 400.0), (300.0, 382.0), (309.0, 385.0))
+  controls.move(1, x, y)
+  expect controls.take_changes() == [:pressed(right), :released(right, :moved)]
+}
+
 test "a jump across the pad releases before it presses" {
   var controls = walker()
   controls.touch(1, 380.0, 400.0)
