@@ -197,6 +197,7 @@ pub fn Controls.touch(edit self, finger: Int, x: F64, y: F64) fails BadPosition 
   }
 
   claim if succeeds { @points_toward(finger, vec2(x, y)) }
+  claim if succeeds { @respects_the_dead_zone(old self, finger, vec2(x, y)) }
   claim if succeeds and @grips.get(finger) is some(held) and held.hold is :stick(lever) {
     lever.base.center
       == if lever.stick.centering == :fixed { held.control.circle.center } else { vec2(x, y) }
@@ -236,6 +237,7 @@ pub fn Controls.move(edit self, finger: Int, x: F64, y: F64) fails BadPosition {
   claim @leaves_others_alone(old self, finger)
   claim @reports(old self, :moved)
   claim if succeeds { @points_toward(finger, vec2(x, y)) }
+  claim if succeeds { @respects_the_dead_zone(old self, finger, vec2(x, y)) }
 
   // A stick's center follows by the rule, and the first move after a layout change doesn't push it.
   claim if succeeds and (old @grips).get(finger) is some(was) and was.hold is :stick(before) {
@@ -462,6 +464,20 @@ spec fn Controls.points_toward(self, finger: Int, thumb: Point) -> Bool {
     :stick(lever) => lever.points_toward(thumb, @tilt(name))
     :pad(rocker) => rocker.points_toward(thumb) and every direction: Direction {
       @is_down(:pad(name, direction)) == rocker.presses(direction)
+    }
+    :button => true
+  }
+}
+
+// Whether a finger that's in its control's dead zone has left a stick at zero, and has pressed no
+// direction of a pad that wasn't down already.
+spec fn Controls.respects_the_dead_zone(self, before: Controls, finger: Int, thumb: Point) -> Bool {
+  held = @grips.get(finger) else return true
+  name = held.control.name
+  match held.hold {
+    :stick(lever) => not lever.is_in_dead_zone(thumb) or is_zero(@tilt(name))
+    :pad(rocker) => not rocker.is_in_dead_zone(thumb) or every direction: Direction {
+      if @is_down(:pad(name, direction)) { before.is_down(:pad(name, direction)) }
     }
     :button => true
   }

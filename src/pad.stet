@@ -50,6 +50,11 @@ pub fn Rocker.follow(edit self, thumb: Point) {
   proved require @base.is_in_range(), is_possible(thumb.x, thumb.y), allows(@pad.ways, @heading)
 
   claim @points_toward(thumb) and allows(@pad.ways, @heading)
+  claim if @is_in_dead_zone(thumb) {
+    every direction: Direction {
+      if @presses(direction) { (old self).presses(direction) }
+    }
+  }
 
   offset = thumb - @base.center
   distance = offset.length()
@@ -121,6 +126,10 @@ pub spec fn Rocker.points_toward(self, thumb: Point) -> Bool {
 
 spec fn agrees(is_pressed: Bool, along: F64, across: F64, dead: F64) -> Bool {
   if is_pressed { along > 0.0 } else { along <= dead + 1e-3 or along < 2.0 * across.abs() }
+}
+
+pub spec fn Rocker.is_in_dead_zone(self, thumb: Point) -> Bool {
+  (thumb - @base.center).length() <= @base.radius * @pad.dead_zone
 }
 
 // A four-way pad has no diagonals.

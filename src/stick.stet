@@ -50,6 +50,7 @@ pub fn Lever.follow(edit self, thumb: Point) {
 pub fn Lever.tilt(self) -> Vec2<F64> {
   claim if @is_in_range() { is_within_full_tilt(result) }
   claim if @is_in_range() and @thumb is some(at) { @points_toward(at, result) }
+  claim if @thumb is some(at) and @is_in_dead_zone(at) { is_zero(result) }
 
   thumb = @thumb else return Vec2.zero()
   offset = vec2(thumb.x - @base.center.x, @base.center.y - thumb.y)
@@ -69,7 +70,7 @@ fn tilt_at(offset: Vec2<F64>, dead: F64, radius: F64) -> Vec2<F64> {
     agrees(result.x, offset.x, dead) and agrees(result.y, offset.y, dead)
   }
 
-  claim if is_zero(offset) { is_zero(result) }
+  claim if is_zero(offset) or offset.length() <= dead { is_zero(result) }
 
   distance = offset.length()
   prove if is_in_range {
@@ -135,6 +136,11 @@ spec fn agrees(reading: F64, offset: F64, dead: F64) -> Bool {
     and (if offset >= 0.0 { reading >= 0.0 })
     and (if offset < -dead - 1e-3 { reading < 0.0 })
     and (if offset > dead + 1e-3 { reading > 0.0 })
+}
+
+pub spec fn Lever.is_in_dead_zone(self, thumb: Point) -> Bool {
+  offset = vec2(thumb.x - @base.center.x, @base.center.y - thumb.y)
+  offset.length() <= @base.radius * @stick.dead_zone
 }
 
 // Whether the center is where it should be, now that the thumb has moved. It comes to the thumb

@@ -80,13 +80,10 @@ pub fn Model.move(edit self, id: Int, point: Vec2<F64>) {
       finger.center = point - offset * (radius / offset.length())
     }
     :pad(pad) => {
-      dead = radius * pad.dead_zone * if finger.degrees is none { 1.0 } else { 0.75 }
       sector = if pad.ways == :four { 90 } else { 45 }
-      finger.degrees = if offset.length() <= dead {
-        none
-      } else {
-        heading(offset, sector, finger.degrees)
-      }
+      degrees = heading(offset, sector, finger.degrees)
+      dead = radius * pad.dead_zone * if finger.degrees == degrees { 0.75 } else { 1.0 }
+      finger.degrees = if offset.length() <= dead { none } else { degrees }
     }
     :button(none) => {}
     :button(some(_)) => {
