@@ -23,7 +23,7 @@
 - Fingers can share a button. The first presses it and the last releases it, and the release has the last one's cause.
 - A finger keeps its pad or its button wherever it wanders, unless it rolls onto another button of the same group.
 - A thumb rolls when it's in reach of the next button, and under 85% as far from it as from the one that it holds. Each distance is from the center, in that button's own radii. Among several, it gets the nearest, and a tie goes to the earlier in the layout.
-- A pad's direction lasts 7 degrees into the next sector, and a quarter of the way into the dead zone.
+- A pad's direction lasts 7 degrees into the next sector, and a quarter of the way into the dead zone. A thumb that turns further than that while it's in the dead zone releases the pad's directions, and presses no others.
 - An exact diagonal on a four-way pad goes to the first of right, down, left and up.
 - When one event both releases and presses, the releases are reported first.
 - A finger that lands while it's already down has its earlier touch canceled. A move, lift or cancel of an unknown finger is ignored.

@@ -81,6 +81,7 @@ These hold after any sequence of calls.
 - **A pad never presses two opposite directions,** and a four-way pad presses just one at a time.
 - **Changing hands mirrors the controls** across the usable glass, to within 0.0001 pixels, apart from those that opt out. Their heights, sizes and settings stay the same.
 - **Left is still left,** for either hand. After a touch or a move, neither axis of a stick reads away from the thumb, and each reads toward it once the thumb is 0.001 pixels past the dead zone along that axis. A pad presses a direction only if the thumb is on that side of its center. It does press it if the thumb is that far past the dead zone, and at least twice as far that way as sideways.
+- **A thumb in a dead zone starts nothing.** A stick reads zero there, and a pad presses no direction that wasn't down already.
 - **A finger gets the control that it was aimed at:** of those in reach, the fewest of its own radii away, and the earlier in a tie. If that's another finger's stick or pad, it gets nothing.
 - **A thumb rolls** just when a button of its group is in reach and under 85% as many radii away as its own, and then onto a nearest one. No other move changes what a finger owns.
 - **A release says why,** for a lift, a cancel, a move or a layout change, and none of those releases a button only to press it again.
@@ -90,7 +91,7 @@ The proofs take the claims of Stet's standard library as given, and stop at the 
 ## What's only tested
 - Where a control lies for the right hand, with its anchor, the insets and the edges. The proofs about aiming, rolling and mirroring start from that place.
 - How far a stick is tilted between zero and full, its exact angle, and how far an overshoot drags its center.
-- Just where a pad's sectors and dead zone end, and the margins that keep it from chattering.
+- Just where a pad's sectors end, and how far a held direction lasts into the next sector or the dead zone.
 - Which button gets a roll that's tied, that releases are reported before presses, and that a finger that lands twice releases as `:canceled`.
 - The shapes, and the default sizes.
 

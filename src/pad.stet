@@ -58,9 +58,9 @@ pub fn Rocker.follow(edit self, thumb: Point) {
 
   offset = thumb - @base.center
   distance = offset.length()
-  share = if @heading is none { 1.0 } else { held_dead_zone_share }
+  dead = @base.radius * @pad.dead_zone
   proof no_axis_is_longer(offset)
-  if distance <= @base.radius * @pad.dead_zone * share or distance < least_distance {
+  if distance <= dead * held_dead_zone_share or distance < least_distance {
     @heading = none
     return
   }
@@ -68,7 +68,7 @@ pub fn Rocker.follow(edit self, thumb: Point) {
   toward = offset / distance
   proof dividing_keeps_the_direction(offset)
   if @heading is some(held) and held.lasts(toward, @pad.ways) { return }
-  @heading = nearest_heading(toward, @pad.ways)
+  @heading = if distance <= dead { none } else { nearest_heading(toward, @pad.ways) }
 }
 
 fn Heading.lasts(self, toward: Vec2<F64>, ways: Ways) -> Bool {
