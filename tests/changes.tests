@@ -1,4 +1,4 @@
-import thumbs { Button, Centering, Control, Controls, DuplicateName, Place, Screen, Stick }
+import thumbs { Button, Centering, Control, Controls, DuplicateName, Insets, Place, Screen, Stick }
 import vectors { vec2 }
 import ./helpers { at, is_near, phone }
 
@@ -33,6 +33,19 @@ test "what stays as it was isn't disturbed" {
   expect controls.take_changes().is_empty() and is_near(controls.tilt("drive"), 0.0, 0.5)
   controls.lift(2)
   expect controls.take_changes() == [:released(boost, :lifted)]
+}
+
+test "a bar that appears along an edge doesn't disturb the controls that stay put" {
+  var controls = driving(each(Centering.all))
+  shapes = controls.shapes()
+  controls.set_screen(Screen { ..phone, insets: Insets { bottom: 40.0 } })
+  expect controls.take_changes().is_empty() and is_near(controls.tilt("drive"), 0.0, 0.5)
+  expect controls.shapes() == shapes
+
+  // Easing off stops the rover, and doesn't reverse it.
+  controls.move(1, 300.0, 451.0)
+  controls.move(1, 300.0, 500.0)
+  expect controls.tilt("drive") == zero
 }
 
 test "what's removed is released once, and doesn't come back with its control" {
