@@ -423,12 +423,16 @@ spec fn Controls.starts_nothing(self, before: Controls) -> Bool {
     }
 }
 
-// Whether the control is in both layouts, on the same screen, and hasn't been mirrored.
+// Whether the control is in both layouts, and lies just as it did on glass of the same size.
 internal spec fn Controls.has_unchanged(self, before: Controls, control: Control) -> Bool {
   @has(control)
     and before.has(control)
-    and identical(@screen, before.screen)
-    and (@hand == before.hand or not control.place.is_mirrored)
+    and @has_same_glass(before)
+    and place_on(@screen, @hand, control) == place_on(before.screen, before.hand, control)
+}
+
+spec fn Controls.has_same_glass(self, before: Controls) -> Bool {
+  @screen.width == before.screen.width and @screen.height == before.screen.height
 }
 
 internal spec fn Controls.has(self, control: Control) -> Bool {
@@ -446,11 +450,11 @@ spec fn Controls.spares_the_unchanged(self, before: Controls) -> Bool {
 }
 
 // Whether each finger that owns a control had it before, and either it lies as it did on the same
-// screen, or it's a stick that's waiting to hear where its thumb is.
+// glass, or it's a stick that's waiting to hear where its thumb is.
 spec fn Controls.lets_go_of_the_changed(self, before: Controls) -> Bool {
   every finger, held in @grips {
     before.owned_by(finger) == held.control.name
-      and ((@screen == before.screen and identical(before.grips.get(finger), held))
+      and ((@has_same_glass(before) and identical(before.grips.get(finger), held))
         or (held.hold is :stick(lever) and lever.thumb is none))
   }
 }

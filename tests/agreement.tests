@@ -27,6 +27,8 @@ const screens = [
     pixels_per_mm: 8.0,
     insets: Insets { right: 32.0, bottom: 56.0 },
   },
+  Screen { width: 480.0, height: 200.0, pixels_per_mm: 8.0 },
+  Screen { width: 400.0, height: 240.0, pixels_per_mm: 8.0 },
 ]
 
 fn one_of<T: Copy>(edit rng: Rng, choices: [T]) -> T { choices[rng.below(choices.size)] }

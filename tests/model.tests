@@ -119,7 +119,8 @@ pub fn Model.rearrange(edit self, layout: [Control], screen: Screen, hand: Hand)
   for id, finger in @fingers {
     was = @named(finger.name) else panic("a finger's control is in the layout")
     now = after.named(finger.name) else continue
-    is_same = screen == @screen
+    is_same = (screen.width, screen.height) == (@screen.width, @screen.height)
+      and after.radius(now) == @radius(was)
       and after.home(now) == @home(was)
       and Control { ..now, place: was.place } == was
     if is_same {
