@@ -14,7 +14,7 @@
 6. A layout change never presses a button or pushes a stick for me.
 7. Changing hands moves the controls to the other side, but left is still left.
 8. The hand, the screen and the layout each last until they're set again.
-9. A layout change doesn't disturb a control that it leaves as it was, and no control keeps its old size or settings.
+9. A layout change doesn't disturb a control that it leaves as it was, and no control keeps its old size or settings. A screen of a new width or height disturbs them all, since it may have turned.
 
 ## Other rules
 - A finger gets its control when it lands. One that lands on bare glass gets nothing that it later passes over.

@@ -67,7 +67,7 @@ Each control has a name of its own, a `Place`, a `diameter`, and a `reach`, whic
 | `owned_by(finger)` | The finger's control, or none if it's free for something else, such as a camera. |
 | `shapes()` | Circles and triangles in pixels, from back to front. Each names its control and its part, and says whether to light it up. |
 
-When the layout changes, a control that's just as it was, on the same screen, isn't disturbed. Any other button or pad is released. Any other stick stays with its thumb, reads zero, and is centered on the thumb when it next moves. NOTES.md has the finer rules.
+When the layout changes, a control that's just as it was, on a screen of the same width and height, isn't disturbed. So a new inset disturbs only the controls that it moves. Any other button or pad is released. Any other stick stays with its thumb, reads zero, and is centered on the thumb when it next moves. NOTES.md has the finer rules.
 
 ## What's proved
 These hold after any sequence of calls.
@@ -75,7 +75,7 @@ These hold after any sequence of calls.
 - **Every press gets exactly one release.** Each button's changes go press, release, press, release, and `take_changes` gives each of them once, in order. A button is down just while a finger holds it, so once the fingers have lifted or been canceled, every press has had its release and every stick reads zero.
 - **A floating or dragged stick reads zero** at the moment that it's touched.
 - **Only a finger that lands or moves starts anything.** After a layout change, nothing is down that wasn't already, and each stick reads as it did or reads zero. A stick that was disturbed still reads zero after its thumb's next move.
-- **A layout change disturbs only what it changes.** A control that's the same in both layouts, on the same screen and not mirrored by the change, keeps its fingers, reads as it did, and is neither released nor pressed. No finger goes on with a control's old size or settings.
+- **A layout change disturbs only what it changes.** A control that's the same in both layouts and stays in the same place, on a screen of the same width and height, keeps its fingers, reads as it did, and is neither released nor pressed. No finger goes on with a control's old size or settings.
 - **The layout, the screen and the hand each last** until they're set again, and the controls are always placed from the latest of all three.
 - **A stick never reads past full tilt,** even by rounding. Its length, its squared length and the size of each axis are at most 1, and are never NaN.
 - **A pad never presses two opposite directions,** and a four-way pad presses just one at a time.

@@ -144,9 +144,9 @@ pub fn Controls.new(controls: [Control], screen: Screen, hand: Hand = :right) ->
 }
 
 // These three can be called at any time, even on every frame. A control that stays just as it was,
-// on the same screen, isn't disturbed. Any other button or pad is released, and its finger then
-// owns nothing. Any other stick stays with its finger, reads zero, and is centered on that finger
-// when it next moves.
+// on a screen of the same width and height, isn't disturbed. Any other button or pad is released,
+// and its finger then owns nothing. Any other stick stays with its finger, reads zero, and is
+// centered on that finger when it next moves.
 pub fn Controls.set_layout(edit self, controls: [Control]) fails DuplicateName {
   claim succeeds == has_unique_names(controls)
   claim if succeeds { identical(@controls, controls) } else { identical(self, old self) }
@@ -173,8 +173,9 @@ pub fn Controls.set_hand(edit self, hand: Hand) {
 fn Controls.rearrange(edit self, controls: [Control], screen: Screen, hand: Hand) {
   proved require has_unique_names(controls)
 
+  is_same_glass = screen.width == @screen.width and screen.height == @screen.height
   @placed = controls.map(control => place_on(screen, hand, control))
-  @grips = carried_over(@grips, @placed, screen == @screen)
+  @grips = carried_over(@grips, @placed, is_same_glass)
   @controls = controls
   @screen = screen
   @hand = hand
@@ -349,24 +350,20 @@ fn held_buttons(grips: Map<Int, Grip>) -> List<Button> {
   grips.values().flat_map(held => held.buttons())
 }
 
-fn carried_over(grips: Map<Int, Grip>, placed: [Placed], is_same_screen: Bool) -> Map<Int, Grip> {
+fn carried_over(grips: Map<Int, Grip>, placed: [Placed], is_same_glass: Bool) -> Map<Int, Grip> {
   proved require every _, held in grips { held.hold.suits(held.control) }
   proved require every control in placed { control.is_in_range() }
 
   claim every finger: Int {
     identical(
       result.get(finger),
-      if grips.get(finger) is some(held) {
-        held.carried_over(placed, is_same_screen)
-      } else {
-        none
-      },
+      if grips.get(finger) is some(held) { held.carried_over(placed, is_same_glass) } else { none },
     )
   }
 
   var kept = Map<Int, Grip>()
   for finger, held in grips {
-    if held.carried_over(placed, is_same_screen) is some(carried) { kept[finger] = carried }
+    if held.carried_over(placed, is_same_glass) is some(carried) { kept[finger] = carried }
   }
 
   kept

@@ -84,9 +84,9 @@ fn rolled_onto(controls: [Placed], held: Placed, point: Point) -> Placed? {
   if radii_away(next, point) < radii_away(held, point) * roll_share { next } else { none }
 }
 
-// Returns what's left of the grip in a new layout. A new screen disturbs every control, since a
-// rotation changes the numbers that a finger's position is given in.
-pub fn Grip.carried_over(self, controls: [Placed], is_same_screen: Bool) -> Grip? {
+// Returns what's left of the grip in a new layout. Glass of a new size disturbs every control,
+// since a rotation changes the numbers that a finger's position is given in.
+pub fn Grip.carried_over(self, controls: [Placed], is_same_glass: Bool) -> Grip? {
   proved require @hold.suits(@control), every control in controls { control.is_in_range() }
 
   claim if result is some(kept) {
@@ -96,7 +96,7 @@ pub fn Grip.carried_over(self, controls: [Placed], is_same_screen: Bool) -> Grip
   }
 
   control = try controls.first_where(control => control.name == @control.name)
-  if is_same_screen and control == @control { return self }
+  if is_same_glass and control == @control { return self }
   if @hold is not :stick(_) { return none }
   :stick(stick) = control.kind else return none
   Grip { control, hold: :stick(Lever { stick, base: control.circle, thumb: none }) }

@@ -85,6 +85,14 @@ test "a rotation doesn't jerk a stick, even one that's at the same pixel afterwa
   expect not controls.is_down(boost) and not controls.is_down(pan_left)
 }
 
+test "a half turn that takes the notch across doesn't jerk a stick" {
+  var controls = Controls(rover(), Screen { ..phone, insets: Insets { left: 80.0 } })
+  controls.touch(1, 380.0, 500.0)
+  controls.set_screen(Screen { ..phone, insets: Insets { right: 80.0 } })
+  controls.move(1, 1020.0, 200.0)
+  expect controls.owned_by(1) == "drive" and controls.tilt("drive") == zero
+}
+
 test "a name that becomes another kind of control lets its finger go" {
   var controls = driving()
   controls.set_layout([
