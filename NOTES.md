@@ -4,6 +4,12 @@
 - **Does a layout change take a stick from its finger?** The spec says that a finger keeps a stick until it lifts. Here it does so through any layout that still has a stick of that name, and loses it only if the stick is removed.
 - **Does a thumb that's between two buttons press both?** Here it doesn't. A finger owns one control at a time, so a roll releases one button and presses the next.
 - **Is a roll between buttons of different sizes measured in pixels or in radii?** The spec doesn't say. Here it's in each button's own radii, as a landing is. In pixels, a thumb that's inside a large button could roll onto a small one that it's outside.
+- **Should a control that's drawn on top get the touch?** Here the fewest radii wins, even if that control is underneath. So a button in the middle of a pad can't be pressed at all, and one 6 mm from the middle works on 38% of its face. If a small screen pushes two like buttons to one spot, only the hidden one works. The alternative is that a finger gets the topmost control that it's inside.
+- **Should a held stick keep its center when a layout change disturbs it?** Here it stops and takes the thumb as its center, even if it's fixed. A driver who was at full speed when the window resized, and who eases back to where rest was, gets nearly full reverse. The alternatives are to keep the center, which a rotation makes meaningless, or to read zero until the thumb lifts.
+- **Should a floating stick's center stay clear of the edges?** Here it doesn't, so that it reads zero when it's touched. A thumb that lands 2 mm from an edge can only tilt it 0.07 that way. The alternative is a shorter throw toward that edge.
+- **Should a fixed stick have a shorter reach by default?** Here it's 25 mm, as for any stick, so a stray touch 36 mm from its center gives full tilt at once. A pad's is 6 mm.
+- **Should sliding off a button call it off?** Here the button stays down, and its release is `:lifted` however far away the finger is. So a player can't back out of an action that happens on release. The alternative is another cause for a lift that's out of reach.
+- **Should a thumb roll onto a button that it didn't aim for?** Here a roll looks only at the group. A resting thumb's next tremor rolls it onto a button that a layout change has just put there, which bends rule 6. A thumb on the rim of some other control also rolls onto a button of its group that's in reach. The alternative is to refuse both rolls.
 
 ## Rules that must always hold
 1. Once my thumb has a stick, it keeps it until it lifts, wherever it wanders, and no other finger can steer it.
@@ -30,4 +36,4 @@
 - A finger whose control was taken by a layout change owns nothing until it lands again.
 - A control that would hang over an edge or an inset is moved in, and one that can't fit is centered. Controls are never shrunk, so they may overlap on a small screen.
 - A floating stick is centered exactly where the thumb lands, even if its base then hangs over an edge.
-- A full tilt that isn't along an axis may read about 1e-14 short of 1, so that rounding never takes it over.
+- A full tilt may read a hair short of 1 by rounding, even along an axis, so don't compare it with `==`.

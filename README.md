@@ -51,6 +51,8 @@ Each control has a name of its own, a `Place`, a `diameter`, and a `reach`, whic
 | `button` | 13 | 4 | `group`: none, or a name. A thumb can roll between the buttons of one group |
 
 - A `Place` puts the center `x` and `y` inward from an anchor, which is a corner, the middle of an edge or the center. From a middle, they go rightward and downward.
+- Keep controls from overlapping, on your smallest screen too. The one that's drawn on top doesn't always get the touch, and a button in the middle of a pad or a stick can't be pressed.
+- Give a `:fixed` stick a small `reach`, since it tilts at once toward wherever it's touched.
 - A `Screen` is in the same pixels as your touches, with (0, 0) at the top left. On a phone there are about 6 points, dp or CSS pixels to the millimeter. Give it `insets` to keep clear of a notch.
 - Write the layout for the right hand. For `:left`, the places are mirrored and the directions aren't. A place with `is_mirrored: false` stays put. Mirroring swaps a pair of separate left and right buttons, so steer with a pad or a stick.
 
@@ -69,6 +71,8 @@ Each control has a name of its own, a `Place`, a `diameter`, and a `reach`, whic
 
 When the layout changes, a control that's just as it was, on a screen of the same width and height, isn't disturbed. So a new inset disturbs only the controls that it moves. Any other button or pad is released. Any other stick stays with its thumb, reads zero, and is centered on the thumb when it next moves. NOTES.md has the finer rules.
 
+If a half turn of the phone leaves your `Screen` the same, call `cancel_all()`. The package can't see that turn, and would take it for a thumb that had jumped across the glass.
+
 ## What's proved
 These hold after any sequence of calls.
 - **A finger keeps its stick** until its own touch ends, or the layout no longer has that stick. No other finger can own it meanwhile, and nothing that another finger does changes what it reads.
@@ -82,7 +86,7 @@ These hold after any sequence of calls.
 - **Changing hands mirrors the controls** across the usable glass, to within 0.0001 pixels, apart from those that opt out. Their heights, sizes and settings stay the same.
 - **Left is still left,** for either hand. After a touch or a move, neither axis of a stick reads away from the thumb, and each reads toward it once the thumb is 0.001 pixels past the dead zone along that axis. A pad presses a direction only if the thumb is on that side of its center. It does press it if the thumb is that far past the dead zone, and at least twice as far that way as sideways.
 - **A thumb in a dead zone starts nothing.** A stick reads zero there, and a pad presses no direction that wasn't down already.
-- **A finger gets the control that it was aimed at:** of those in reach, the fewest of its own radii away, and the earlier in a tie. If that's another finger's stick or pad, it gets nothing.
+- **A finger gets the nearest control in reach,** measured from the center in each control's own radii, and the earlier in a tie. If that's another finger's stick or pad, it gets nothing.
 - **A thumb rolls** just when a button of its group is in reach and under 85% as many radii away as its own, and then onto a nearest one. No other move changes what a finger owns.
 - **A release says why,** for a lift, a cancel, a move or a layout change, and none of those releases a button only to press it again.
 

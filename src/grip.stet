@@ -32,7 +32,7 @@ pub fn target(controls: [Placed], point: Point) -> Placed? {
 }
 
 // Distances are measured in each control's own radii. So a finger that's inside one control is
-// never given to another that it's outside, and a small control can lie on top of a large one.
+// never given to another that it's outside. Where two overlap, the one on top has no advantage.
 fn radii_away(control: Placed, point: Point) -> F64 {
   control.circle.distance_from_center(point) / control.circle.radius
 }
