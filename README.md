@@ -93,7 +93,7 @@ These hold after any sequence of calls.
 The proofs take the claims of Stet's standard library as given, and stop at the package's methods. They can't tell whether your app passes on every lift.
 
 ## What's only tested
-- Where a control lies for the right hand, with its anchor, the insets and the edges. The proofs about aiming, rolling and mirroring start from that place.
+- Where a control lies for the right hand, with its anchor, the insets and the edges. The proofs about aiming, rolling, mirroring and what a layout change disturbs start from that place.
 - How far a stick is tilted between zero and full, its exact angle, and how far an overshoot drags its center.
 - Just where a pad's sectors end, and how far a held direction lasts into the next sector or the dead zone.
 - Which button gets a roll that's tied, that releases are reported before presses, and that a finger that lands twice releases as `:canceled`.
