@@ -1,6 +1,6 @@
 import thumbs { Button, Centering, Control, Controls, DuplicateName, Insets, Place, Screen, Stick }
 import vectors { vec2 }
-import ./helpers { at, is_near, phone }
+import ./helpers { at, is_near, lower_left, phone, real_phone }
 
 const zero = vec2(0.0, 0.0)
 const boost = Button.button("boost")
@@ -183,4 +183,47 @@ test "a held stick starts again from zero with its new size and settings" {
   expect controls.owned_by(1) == "drive" and controls.tilt("drive") == zero
   for x in [300.0, 450.0, 375.0] { controls.move(1, x, 450.0) }
   expect is_near(controls.tilt("drive"), tilt, 0.0) and controls.take_changes().is_empty()
+}
+
+// Finger 1 had the stick at full forward when the screen lost 10 pixels, and has eased back to
+// where rest was.
+fn eased_off_after_a_resize(centering: Centering) -> Controls {
+  var controls = Controls([thumbs.stick("drive", lower_left, centering: centering)], real_phone)
+  controls.touch(1, 144.0, 270.0)
+  controls.move(1, 144.0, 198.0)
+  expect is_near(controls.tilt("drive"), 0.0, 1.0)
+  controls.set_screen(Screen { ..real_phone, height: 380.0 })
+  for y in [199.0, 270.0] {
+    controls.move(1, 144.0, y)
+    expect controls.owned_by(1) == "drive" and controls.tilt("drive") == zero
+  }
+
+  controls
+}
+
+test "a stick that a resize has stopped reads zero until its thumb lands again" {
+  var controls = eased_off_after_a_resize(each(Centering.all))
+  controls.touch(2, 144.0, 260.0)
+  expect controls.owned_by(2) is none
+  controls.lift(1)
+  controls.touch(1, 144.0, 260.0)
+  controls.move(1, 144.0, 188.0)
+  expect is_near(controls.tilt("drive"), 0.0, 1.0)
+}
+
+fn is_drawn_active_at(controls: Controls, x: F64, y: F64) -> Bool {
+  shapes = controls.shapes()
+  shapes.map(shape => shape.part) == [:stick_base, :knob] and shapes.all(shape => {
+    shape.is_active and shape.outline is :circle(center, _) and is_near(center, x, y)
+  })
+}
+
+test "a stopped stick is drawn where it's laid out, and stays stopped when the screen goes back" {
+  var controls = eased_off_after_a_resize(each(Centering.all))
+  expect is_drawn_active_at(controls, 144.0, 260.0)
+  controls.set_screen(real_phone)
+  for y in [260.0, 198.0] {
+    controls.move(1, 144.0, y)
+    expect controls.tilt("drive") == zero and is_drawn_active_at(controls, 144.0, 270.0)
+  }
 }

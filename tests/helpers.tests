@@ -7,6 +7,12 @@ pub const phone = Screen { width: 1400.0, height: 700.0, pixels_per_mm: 10.0 }
 // The place that's at this pixel on the phone, for the right hand.
 pub fn at(x: F64, y: F64) -> Place { Place { anchor: :top_left, x: x / 10.0, y: y / 10.0 } }
 
+// The same width at a real phone's density, where a default button's radius is 39 pixels.
+pub const real_phone = Screen { width: 840.0, height: 390.0, pixels_per_mm: 6.0 }
+
+// That's (144, 270) on the real phone.
+pub const lower_left = Place { anchor: :bottom_left, x: 24.0, y: 20.0 }
+
 pub fn is_near(tilt: Vec2<F64>, x: F64, y: F64) -> Bool {
   tilt.x.is_near(x, 1e-9) and tilt.y.is_near(y, 1e-9)
 }
