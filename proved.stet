@@ -18,6 +18,14 @@ pub proof fn letting_go_stops_everything(controls: Controls, button: Button, nam
   claim controls.tilt(name).x == 0.0 and controls.tilt(name).y == 0.0
 }
 
+// Controls claims that a layout change stops each held stick that it disturbs, and that nothing but
+// a new touch starts it again.
+pub proof fn a_stopped_stick_reads_zero(controls: Controls, finger: Int, name: Text) {
+  require controls.has_stopped_stick(finger) and controls.owned_by(finger) == name
+
+  claim controls.tilt(name).x == 0.0 and controls.tilt(name).y == 0.0
+}
+
 pub proof fn a_pad_never_presses_opposite_ways(controls: Controls, name: Text) {
   claim not (controls.is_down(:pad(name, :left)) and controls.is_down(:pad(name, :right)))
   claim not (controls.is_down(:pad(name, :up)) and controls.is_down(:pad(name, :down)))

@@ -116,6 +116,8 @@ pub type Controls {
   claim every pub method except [set_hand] { @hand == old @hand }
   // A finger keeps its stick until its own touch ends, or the layout has no such stick.
   claim every pub method except [touch, lift, cancel, cancel_all] { @keeps_sticks(old self) }
+  // A stick that a layout change has stopped stays so for as long as that touch has it.
+  claim every pub method except [touch] { @keeps_sticks_stopped(old self) }
   // Only a finger that lands or moves can press a button or push a stick.
   claim every pub method except [touch, move] { @starts_nothing(old self) }
   // A layout change disturbs the controls that it changes, and no others.
@@ -237,15 +239,17 @@ pub fn Controls.move(edit self, finger: Int, x: F64, y: F64) fails BadPosition {
   claim if fails { identical(self, old self) }
   claim @leaves_others_alone(old self, finger)
   claim @reports(old self, :moved)
-  claim if succeeds { @points_toward(finger, vec2(x, y)) }
+  claim if succeeds and not (old self).has_stopped_stick(finger) {
+    @points_toward(finger, vec2(x, y))
+  }
+
   claim if succeeds { @respects_the_dead_zone(old self, finger, vec2(x, y)) }
 
-  // A stick's center follows by the rule, and the first move after a layout change doesn't push it.
+  // A stick's center follows by the rule.
   claim if succeeds and (old @grips).get(finger) is some(was) and was.hold is :stick(before) {
     @grips.get(finger) is some(now)
       and now.hold is :stick(lever)
       and lever.has_followed(before, vec2(x, y))
-      and if before.thumb is none { is_zero(@tilt(was.control.name)) }
   }
 
   // A finger keeps its stick or its pad, or its lack of a control, and only leaves a button by a
@@ -404,6 +408,17 @@ spec fn Controls.keeps_sticks(self, before: Controls) -> Bool {
   }
 }
 
+// Whether the finger owns a stick that a layout change has stopped.
+internal spec fn Controls.has_stopped_stick(self, finger: Int) -> Bool {
+  @grips.get(finger) is some(held) and held.hold is :stick(lever) and lever.thumb is none
+}
+
+spec fn Controls.keeps_sticks_stopped(self, before: Controls) -> Bool {
+  every finger: Int {
+    if before.has_stopped_stick(finger) { @has_stopped_stick(finger) or @owned_by(finger) is none }
+  }
+}
+
 // Whether the layout is the same, and every other finger has the same grip on the same control.
 spec fn Controls.leaves_others_alone(self, before: Controls, finger: Int) -> Bool {
   identical(@controls, before.controls) and every other: Int {
@@ -447,12 +462,12 @@ spec fn Controls.spares_the_unchanged(self, before: Controls) -> Bool {
 }
 
 // Whether each finger that owns a control had it before, and either it lies as it did on the same
-// glass, or it's a stick that's waiting to hear where its thumb is.
+// glass, or it's a stick that has been stopped.
 spec fn Controls.lets_go_of_the_changed(self, before: Controls) -> Bool {
   every finger, held in @grips {
     before.owned_by(finger) == held.control.name
       and ((@has_same_glass(before) and identical(before.grips.get(finger), held))
-        or (held.hold is :stick(lever) and lever.thumb is none))
+        or @has_stopped_stick(finger))
   }
 }
 

@@ -33,8 +33,8 @@ pub fn Lever.new(stick: Stick, home: Circle, thumb: Point) -> Lever {
 pub fn Lever.follow(edit self, thumb: Point) {
   proved require @is_in_range(), is_possible(thumb.x, thumb.y)
 
-  claim @is_in_range() and identical(@thumb, some(thumb)) and @has_followed(old self, thumb)
-  claim if old @thumb is none { is_zero(@tilt()) }
+  claim @is_in_range() and @has_followed(old self, thumb)
+  claim if old @thumb is none { @thumb is none } else { identical(@thumb, some(thumb)) }
 
   // Even a fixed stick comes to the thumb here. Its new home may be across the screen, and would
   // read as a full tilt that nobody asked for.
@@ -143,14 +143,14 @@ pub spec fn Lever.is_in_dead_zone(self, thumb: Point) -> Bool {
   offset.length() <= @base.radius * @stick.dead_zone
 }
 
-// Whether the center is where it should be, now that the thumb has moved. It comes to the thumb
-// after a layout change. Otherwise only an overshoot moves it, and never past the thumb.
+// Whether the center is where it should be, now that the thumb has moved. Only an overshoot
+// moves it, never past the thumb, and not once the stick has been stopped.
 pub spec fn Lever.has_followed(self, before: Lever, thumb: Point) -> Bool {
   was = before.base.center
   now = @base.center
-  if before.thumb is none {
-    now == thumb
-  } else if @stick.centering == :dragged and (was - thumb).length() > @base.radius {
+  if before.thumb is not none
+      and @stick.centering == :dragged
+      and (was - thumb).length() > @base.radius {
     is_on_same_side(now.x, was.x, thumb.x) and is_on_same_side(now.y, was.y, thumb.y)
   } else {
     identical(now, was)

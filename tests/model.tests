@@ -4,7 +4,7 @@ import thumbs { Button, Control, Direction, Hand, Screen }
 import vectors { Vec2, vec2 }
 
 // A finger that owns something. `degrees` is the way that a pad is pressed, clockwise from the
-// right.
+// right. `thumb` is none on a stick that a layout change has stopped.
 pub data Finger { name: Text, center: Vec2<F64>, thumb: Vec2<F64>?, degrees: Int? = none }
 
 pub data Model {
@@ -71,7 +71,7 @@ pub fn Model.touch(edit self, id: Int, point: Vec2<F64>) {
 pub fn Model.move(edit self, id: Int, point: Vec2<F64>) {
   var finger = @fingers.get(id) else return
   control = @named(finger.name) else panic("a finger's control is in the layout")
-  if finger.thumb is none { finger.center = point }
+  if finger.thumb is none { return }
   finger.thumb = point
   offset = point - finger.center
   radius = @radius(control)
