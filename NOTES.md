@@ -5,7 +5,6 @@
 - **Does a thumb that's between two buttons press both?** Here it doesn't. A finger owns one control at a time, so a roll releases one button and presses the next.
 - **Is a roll between buttons of different sizes measured in pixels or in radii?** The spec doesn't say. Here it's in each button's own radii, as a landing is. In pixels, a thumb that's inside a large button could roll onto a small one that it's outside.
 - **Should a control that's drawn on top get the touch?** Here the fewest radii wins, even if that control is underneath. So a button in the middle of a pad can't be pressed at all, and one 6 mm from the middle works on 38% of its face. If a small screen pushes two like buttons to one spot, only the hidden one works. The alternative is that a finger gets the topmost control that it's inside.
-- **Should a held stick keep its center when a layout change disturbs it?** Here it stops and takes the thumb as its center, even if it's fixed. A driver who was at full speed when the window resized, and who eases back to where rest was, gets nearly full reverse. The alternatives are to keep the center, which a rotation makes meaningless, or to read zero until the thumb lifts.
 - **Should a floating stick's center stay clear of the edges?** Here it doesn't, so that it reads zero when it's touched. A thumb that lands 2 mm from an edge can only tilt it 0.07 that way. The alternative is a shorter throw toward that edge.
 - **Should a fixed stick have a shorter reach by default?** Here it's 25 mm, as for any stick, so a stray touch 36 mm from its center gives full tilt at once. A pad's is 6 mm.
 - **Should sliding off a button call it off?** Here the button stays down, and its release is `:lifted` however far away the finger is. So a player can't back out of an action that happens on release. The alternative is another cause for a lift that's out of reach.
@@ -21,6 +20,7 @@
 7. Changing hands moves the controls to the other side, but left is still left.
 8. The hand, the screen and the layout each last until they're set again.
 9. A layout change doesn't disturb a control that it leaves as it was, and no control keeps its old size or settings. A screen of a new width or height disturbs them all, since it may have turned.
+10. After a layout change stops my stick, it reads zero until I land on it again.
 
 ## Other rules
 - A finger gets its control when it lands. One that lands on bare glass gets nothing that it later passes over.
@@ -34,6 +34,7 @@
 - When one event both releases and presses, the releases are reported first.
 - A finger that lands while it's already down has its earlier touch canceled. A move, lift or cancel of an unknown finger is ignored.
 - A finger whose control was taken by a layout change owns nothing until it lands again.
+- A stopped stick is still its thumb's, so no other finger can get it. It's drawn active, where the current layout puts it, with its knob centered.
 - A control that would hang over an edge or an inset is moved in, and one that can't fit is centered. Controls are never shrunk, so they may overlap on a small screen.
 - A floating stick is centered exactly where the thumb lands, even if its base then hangs over an edge.
 - A full tilt may read a hair short of 1 by rounding, even along an axis, so don't compare it with `==`.

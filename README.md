@@ -69,7 +69,7 @@ Each control has a name of its own, a `Place`, a `diameter`, and a `reach`, whic
 | `owned_by(finger)` | The finger's control, or none if it's free for something else, such as a camera. |
 | `shapes()` | Circles and triangles in pixels, from back to front. Each names its control and its part, and says whether to light it up. |
 
-When the layout changes, a control that's just as it was, on a screen of the same width and height, isn't disturbed. So a new inset disturbs only the controls that it moves. Any other button or pad is released. Any other stick stays with its thumb, reads zero, and is centered on the thumb when it next moves. NOTES.md has the finer rules.
+When the layout changes, a control that's just as it was, on a screen of the same width and height, isn't disturbed. So a new inset disturbs only the controls that it moves. Any other button or pad is released. Any other stick is stopped: it stays with its thumb, and reads zero however that thumb moves and whatever layout follows. **The user has to lift and land again to steer.** NOTES.md has the finer rules.
 
 If a half turn of the phone leaves your `Screen` the same, call `cancel_all()`. The package can't see that turn, and would take it for a thumb that had jumped across the glass.
 
@@ -78,13 +78,14 @@ These hold after any sequence of calls.
 - **A finger keeps its stick** until its own touch ends, or the layout no longer has that stick. No other finger can own it meanwhile, and nothing that another finger does changes what it reads.
 - **Every press gets exactly one release.** Each button's changes go press, release, press, release, and `take_changes` gives each of them once, in order. A button is down just while a finger holds it, so once the fingers have lifted or been canceled, every press has had its release and every stick reads zero.
 - **A floating or dragged stick reads zero** at the moment that it's touched.
-- **Only a finger that lands or moves starts anything.** After a layout change, nothing is down that wasn't already, and each stick reads as it did or reads zero. A stick that was disturbed still reads zero after its thumb's next move.
+- **Only a finger that lands or moves starts anything.** After a layout change, nothing is down that wasn't already, and each stick reads as it did or reads zero.
+- **A held stick that a layout change disturbs reads zero** for as long as that touch has it, through any moves and any later layouts.
 - **A layout change disturbs only what it changes.** A control that's the same in both layouts and stays in the same place, on a screen of the same width and height, keeps its fingers, reads as it did, and is neither released nor pressed. No finger goes on with a control's old size or settings.
 - **The layout, the screen and the hand each last** until they're set again, and the controls are always placed from the latest of all three.
 - **A stick never reads past full tilt,** even by rounding. Its length, its squared length and the size of each axis are at most 1, and are never NaN.
 - **A pad never presses two opposite directions,** and a four-way pad presses just one at a time.
 - **Changing hands mirrors the controls** across the usable glass, to within 0.0001 pixels, apart from those that opt out. Their heights, sizes and settings stay the same.
-- **Left is still left,** for either hand. After a touch or a move, neither axis of a stick reads away from the thumb, and each reads toward it once the thumb is 0.001 pixels past the dead zone along that axis. A pad presses a direction only if the thumb is on that side of its center. It does press it if the thumb is that far past the dead zone, and at least twice as far that way as sideways.
+- **Left is still left,** for either hand. After a touch or a move, neither axis of a stick reads away from the thumb, and unless the stick is stopped, each reads toward it once the thumb is 0.001 pixels past the dead zone along that axis. A pad presses a direction only if the thumb is on that side of its center. It does press it if the thumb is that far past the dead zone, and at least twice as far that way as sideways.
 - **A thumb in a dead zone starts nothing.** A stick reads zero there, and a pad presses no direction that wasn't down already.
 - **A finger gets the nearest control in reach,** measured from the center in each control's own radii, and the earlier in a tie. If that's another finger's stick or pad, it gets nothing.
 - **A thumb rolls** just when a button of its group is in reach and under 85% as many radii away as its own, and then onto a nearest one. No other move changes what a finger owns.

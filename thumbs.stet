@@ -147,8 +147,8 @@ pub fn Controls.new(controls: [Control], screen: Screen, hand: Hand = :right) ->
 
 // These three can be called at any time, even on every frame. A control that stays just as it was,
 // on a screen of the same width and height, isn't disturbed. Any other button or pad is released,
-// and its finger then owns nothing. Any other stick stays with its finger, reads zero, and is
-// centered on that finger when it next moves.
+// and its finger then owns nothing. Any other stick stays with its finger, and reads zero until
+// that touch ends.
 pub fn Controls.set_layout(edit self, controls: [Control]) fails DuplicateName {
   claim succeeds == has_unique_names(controls)
   claim if succeeds { identical(@controls, controls) } else { identical(self, old self) }

@@ -16,8 +16,8 @@ pub type DeadZone = F64 where 0.0 <= it <= 0.99
 
 pub data Stick { centering: Centering, dead_zone: DeadZone }
 
-// A stick with a thumb on it. `thumb` is none if the layout has shifted under the thumb since it
-// was last heard from.
+// A stick with a thumb on it. `thumb` is none once a layout change has stopped the stick. It stays
+// so, since the driver can't feel where rest now is, and any center might read as a push.
 pub data Lever { stick: Stick, base: Circle, thumb: Point? }
 
 pub fn Lever.new(stick: Stick, home: Circle, thumb: Point) -> Lever {
@@ -36,9 +36,7 @@ pub fn Lever.follow(edit self, thumb: Point) {
   claim @is_in_range() and @has_followed(old self, thumb)
   claim if old @thumb is none { @thumb is none } else { identical(@thumb, some(thumb)) }
 
-  // Even a fixed stick comes to the thumb here. Its new home may be across the screen, and would
-  // read as a full tilt that nobody asked for.
-  if @thumb is none { @base.center = thumb }
+  if @thumb is none { return }
   @thumb = thumb
   if @stick.centering == :dragged {
     @base.center = Circle { ..@base, center: thumb }.nearest_to(@base.center)

@@ -64,16 +64,20 @@ test "what's removed is released once, and doesn't come back with its control" {
   expect controls.take_changes().is_empty()
 }
 
-test "a thumb keeps its stick when the hands change, and starts again from zero" {
+test "a thumb keeps its stick when the hands change, but has to land again to steer" {
   var controls = driving(each(Centering.all))
   controls.set_hand(:left)
   expect controls.owned_by(1) == "drive" and controls.tilt("drive") == zero
   expect controls.take_changes()
     == [:released(boost, :layout_changed), :released(pan_left, :layout_changed)]
 
-  controls.move(1, 310.0, 450.0)
-  expect controls.tilt("drive") == zero
-  controls.move(1, 340.0, 450.0)
+  for x in [310.0, 340.0] {
+    controls.move(1, x, 450.0)
+    expect controls.owned_by(1) == "drive" and controls.tilt("drive") == zero
+  }
+
+  controls.touch(1, 1100.0, 500.0)
+  controls.move(1, 1130.0, 500.0)
   expect is_near(controls.tilt("drive"), 0.3, 0.0)
 }
 
@@ -167,7 +171,7 @@ test "a held button or pad is released by a new setting, even where its circle i
   expect is_near(controls.tilt("drive"), 0.0, 0.5)
 }
 
-test "a held stick starts again from zero with its new size and settings" {
+test "a held stick is stopped by a new size or setting, which the next touch gets" {
   drive = rover()[0]
 
   // Each has what it reads after a push of 150 pixels, and back to 75. The old stick reads 0.25.
@@ -182,6 +186,9 @@ test "a held stick starts again from zero with its new size and settings" {
   controls.set_layout(rover_with(changed))
   expect controls.owned_by(1) == "drive" and controls.tilt("drive") == zero
   for x in [300.0, 450.0, 375.0] { controls.move(1, x, 450.0) }
+  expect controls.tilt("drive") == zero
+  controls.touch(1, 300.0, 450.0)
+  for x in [450.0, 375.0] { controls.move(1, x, 450.0) }
   expect is_near(controls.tilt("drive"), tilt, 0.0) and controls.take_changes().is_empty()
 }
 
