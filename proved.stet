@@ -63,6 +63,21 @@ pub fn another_finger_cant_steer(
   }
 }
 
+// Returns the control that the finger landed on, which it still has after a move to the same spot.
+pub fn a_finger_doesnt_roll_without_moving(
+  edit controls: Controls,
+  finger: Int,
+  x: F64,
+  y: F64,
+) -> Text? {
+  claim if succeeds { controls.owned_by(finger) == result }
+
+  controls.touch(finger, x, y)
+  landed_on: Text? = controls.owned_by(finger)
+  controls.move(finger, x, y)
+  landed_on
+}
+
 pub type Rearrangement = layout(List<Control>) | screen(Screen) | hand(Hand)
 
 // A control that a layout change leaves as it was keeps its fingers, reads as it did, and is

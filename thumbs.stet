@@ -4,7 +4,7 @@ pub module
 
 import vectors { Vec2, vec2 }
 import ./src/geometry { Coordinate, Point, is_possible, is_zero }
-import ./src/grip { Grip, is_aimed_at, rolls_by_the_rule, target }
+import ./src/grip { Grip, covers, is_aimed_at, rolls_by_the_rule, target }
 import ./src/layout { Placed, has_unique_names, place_on }
 import ./src/pad as pads
 import ./src/presses { Presses }
@@ -196,6 +196,13 @@ pub fn Controls.touch(edit self, finger: Int, x: F64, y: F64) fails BadPosition 
     if succeeds {
       (@owned_by(finger) == control.name)
         == (is_aimed_at(@placed, at, vec2(x, y)) and (old self).is_open_to(finger, control))
+    }
+  }
+
+  // It never gets a control that's drawn under one that it landed on.
+  claim every at, control in @placed {
+    if succeeds and covers(control, vec2(x, y)) {
+      every under in 0..at { @owned_by(finger) != @placed[under].name }
     }
   }
 

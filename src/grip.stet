@@ -140,45 +140,52 @@ pub spec fn Hold.suits(self, control: Placed) -> Bool {
   }
 }
 
-// Whether the control at this index is in reach, and is the fewest of its own radii away of those
-// that are. A tie goes to the earlier.
+// Whether the control at this index is in reach, and comes before every other for a finger here.
 pub spec fn is_aimed_at(controls: [Placed], at: Int, point: Point) -> Bool {
   0 <= at < controls.size and reaches(controls[at], point) and every other, rival in controls {
-    if reaches(rival, point) {
-      if other < at {
-        radii(controls[at], point) < radii(rival, point)
-      } else {
-        radii(controls[at], point) <= radii(rival, point)
-      }
-    }
+    other == at or beats(controls[at], rival, at > other, point)
+  }
+}
+
+// The later in the layout is on top. It wins where both cover the point, and where they're tied.
+spec fn beats(control: Placed, rival: Placed, is_on_top: Bool, point: Point) -> Bool {
+  if covers(rival, point) {
+    covers(control, point) and is_on_top
+  } else {
+    covers(control, point)
+      or not reaches(rival, point)
+      or radii(control, point) < radii(rival, point)
+      or (radii(control, point) == radii(rival, point) and is_on_top)
   }
 }
 
 // Whether a thumb that held one button, and has moved to the point, is right to have the other now.
-// It has the nearest that it can roll onto, or the same one if there's none.
 pub spec fn rolls_by_the_rule(controls: [Placed], held: Placed, now: Placed, point: Point) -> Bool {
-  if any next in controls { can_roll(held, next, point) } {
-    (any next in controls { identical(next, now) })
-      and can_roll(held, now, point)
-      and every rival in controls {
-        if can_roll(held, rival, point) { radii(now, point) <= radii(rival, point) }
-      }
+  group = group_of(controls, held)
+  if any at in 0..group.size { is_rolled_onto(group, at, held, point) } {
+    any at, next in group {
+      is_rolled_onto(group, at, held, point) and identical(next, now)
+    }
   } else {
     identical(now, held)
   }
 }
 
-spec fn can_roll(held: Placed, next: Placed, point: Point) -> Bool {
-  held.kind is :button(some(group))
-    and next.kind is :button(some(next_group))
-    and next_group == group
-    and reaches(next, point)
-    and radii(next, point) < radii(held, point) * 0.85
+spec fn is_rolled_onto(group: [Placed], at: Int, held: Placed, point: Point) -> Bool {
+  is_aimed_at(group, at, point) and radii(group[at], point) < radii(held, point) * 0.85
+}
+
+spec fn group_of(controls: [Placed], held: Placed) -> [Placed] {
+  if held.kind is :button(some(_)) { controls.filter(other => other.kind == held.kind) } else { [] }
 }
 
 // The claims measure for themselves, so that a slip in the code's measures can't change them too.
 spec fn reaches(control: Placed, point: Point) -> Bool {
   (point - control.circle.center).length() <= control.circle.radius + control.reach
+}
+
+pub spec fn covers(control: Placed, point: Point) -> Bool {
+  (point - control.circle.center).length() <= control.circle.radius
 }
 
 spec fn radii(control: Placed, point: Point) -> F64 {

@@ -44,12 +44,16 @@ fn Model.radii(self, control: Control, point: Vec2<F64>) -> F64 {
   (point - @home(control)).length() / @radius(control)
 }
 
-fn Model.nearest(self, among: [Control], point: Vec2<F64>) -> Control? {
+fn Model.chosen(self, among: [Control], point: Vec2<F64>) -> Control? {
+  for control in reverse among {
+    if (point - @home(control)).length() <= @radius(control) { return control }
+  }
+
   var best: Control? = none
   for control in among {
     limit = @radius(control) + control.reach * @screen.pixels_per_mm
     if (point - @home(control)).length() > limit { continue }
-    if best is some(rival) and @radii(rival, point) <= @radii(control, point) { continue }
+    if best is some(rival) and @radii(rival, point) < @radii(control, point) { continue }
     best = control
   }
 
@@ -60,7 +64,7 @@ pub fn Model.let_go(edit self, id: Int) { _ = @fingers.swap_remove(id) }
 
 pub fn Model.touch(edit self, id: Int, point: Vec2<F64>) {
   @let_go(id)
-  control = @nearest(@layout, point) else return
+  control = @chosen(@layout, point) else return
   if control.kind is not :button(_) and @finger_on(control.name) is not none { return }
   floats = control.kind is :stick(stick) and stick.centering != :fixed
   center = if floats { point } else { @home(control) }
@@ -88,7 +92,7 @@ pub fn Model.move(edit self, id: Int, point: Vec2<F64>) {
     :button(none) => {}
     :button(some(_)) => {
       group = @layout.filter(other => other.kind == control.kind)
-      if @nearest(group, point) is some(next)
+      if @chosen(group, point) is some(next)
           and @radii(next, point) < 0.85 * @radii(control, point) {
         finger.name = next.name
       }
