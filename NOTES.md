@@ -4,7 +4,6 @@
 - **Does a layout change take a stick from its finger?** The spec says that a finger keeps a stick until it lifts. Here it does so through any layout that still has a stick of that name, and loses it only if the stick is removed.
 - **Does a thumb that's between two buttons press both?** Here it doesn't. A finger owns one control at a time, so a roll releases one button and presses the next.
 - **Is a roll between buttons of different sizes measured in pixels or in radii?** The spec doesn't say. Here it's in each button's own radii, as a landing is. In pixels, a thumb that's inside a large button could roll onto a small one that it's outside.
-- **Should a control that's drawn on top get the touch?** Here the fewest radii wins, even if that control is underneath. So a button in the middle of a pad can't be pressed at all, and one 6 mm from the middle works on 38% of its face. If a small screen pushes two like buttons to one spot, only the hidden one works. The alternative is that a finger gets the topmost control that it's inside.
 - **Should a floating stick's center stay clear of the edges?** Here it doesn't, so that it reads zero when it's touched. A thumb that lands 2 mm from an edge can only tilt it 0.07 that way. The alternative is a shorter throw toward that edge.
 - **Should a fixed stick have a shorter reach by default?** Here it's 25 mm, as for any stick, so a stray touch 36 mm from its center gives full tilt at once. A pad's is 6 mm.
 - **Should sliding off a button call it off?** Here the button stays down, and its release is `:lifted` however far away the finger is. So a player can't back out of an action that happens on release. The alternative is another cause for a lift that's out of reach.
@@ -21,14 +20,15 @@
 8. The hand, the screen and the layout each last until they're set again.
 9. A layout change doesn't disturb a control that it leaves as it was, and no control keeps its old size or settings. A screen of a new width or height disturbs them all, since it may have turned.
 10. After a layout change stops my stick, it reads zero until I land on it again.
+11. A finger that lands on a control's face never gets a control that's under it there, and doesn't roll without moving.
 
 ## Other rules
 - A finger gets its control when it lands. One that lands on bare glass gets nothing that it later passes over.
-- If several controls are in reach, the finger gets the one whose center is the fewest of its own radii away. A tie goes to the earlier in the layout.
+- A finger that lands inside or on the rim of any controls gets the latest of them in the layout. One that's inside none gets the control in reach whose center is the fewest of its own radii away, and a tie goes to the later.
 - If that's a stick or a pad that another finger has, the new finger gets nothing, even after the other lifts.
 - Fingers can share a button. The first presses it and the last releases it, and the release has the last one's cause.
 - A finger keeps its pad or its button wherever it wanders, unless it rolls onto another button of the same group.
-- A thumb rolls when it's in reach of the next button, and under 85% as far from it as from the one that it holds. Each distance is from the center, in that button's own radii. Among several, it gets the nearest, and a tie goes to the earlier in the layout.
+- A thumb that moves makes a landing's choice among the buttons of its group, and rolls if it's under 85% as far from that button as from the one that it holds. Each distance is from the center, in that button's own radii.
 - A pad's direction lasts 7 degrees into the next sector, and a quarter of the way into the dead zone. A thumb that turns further than that while it's in the dead zone releases the pad's directions, and presses no others.
 - An exact diagonal on a four-way pad goes to the first of right, down, left and up.
 - When one event both releases and presses, the releases are reported first.

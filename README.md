@@ -51,7 +51,7 @@ Each control has a name of its own, a `Place`, a `diameter`, and a `reach`, whic
 | `button` | 13 | 4 | `group`: none, or a name. A thumb can roll between the buttons of one group |
 
 - A `Place` puts the center `x` and `y` inward from an anchor, which is a corner, the middle of an edge or the center. From a middle, they go rightward and downward.
-- Keep controls from overlapping, on your smallest screen too. The one that's drawn on top doesn't always get the touch, and a button in the middle of a pad or a stick can't be pressed.
+- Where controls overlap, the later in the layout is drawn on top and gets the touch. So list a button after the pad that it lies on. A stick counts where it's laid out, wherever it has floated.
 - Give a `:fixed` stick a small `reach`, since it tilts at once toward wherever it's touched.
 - A `Screen` is in the same pixels as your touches, with (0, 0) at the top left. On a phone there are about 6 points, dp or CSS pixels to the millimeter. Give it `insets` to keep clear of a notch.
 - Write the layout for the right hand. For `:left`, the places are mirrored and the directions aren't. A place with `is_mirrored: false` stays put. Mirroring swaps a pair of separate left and right buttons, so steer with a pad or a stick.
@@ -87,8 +87,8 @@ These hold after any sequence of calls.
 - **Changing hands mirrors the controls** across the usable glass, to within 0.0001 pixels, apart from those that opt out. Their heights, sizes and settings stay the same.
 - **Left is still left,** for either hand. After a touch or a move, neither axis of a stick reads away from the thumb, and unless the stick is stopped, each reads toward it once the thumb is 0.001 pixels past the dead zone along that axis. A pad presses a direction only if the thumb is on that side of its center. It does press it if the thumb is that far past the dead zone, and at least twice as far that way as sideways.
 - **A thumb in a dead zone starts nothing.** A stick reads zero there, and a pad presses no direction that wasn't down already.
-- **A finger gets the nearest control in reach,** measured from the center in each control's own radii, and the earlier in a tie. If that's another finger's stick or pad, it gets nothing.
-- **A thumb rolls** just when a button of its group is in reach and under 85% as many radii away as its own, and then onto a nearest one. No other move changes what a finger owns.
+- **A finger gets the topmost control that it lands on,** rim included, and never one that's under it there. If it's on none, it gets the nearest in reach, measured from the center in each control's own radii, and the later in a tie. If its choice is another finger's stick or pad, it gets nothing.
+- **A thumb rolls** just when that same choice, made among the buttons of its group, is under 85% as many radii away as its own. No other move changes what a finger owns, and one that has landed doesn't roll without moving.
 - **A release says why,** for a lift, a cancel, a move or a layout change, and none of those releases a button only to press it again.
 
 The proofs take the claims of Stet's standard library as given, and stop at the package's methods. They can't tell whether your app passes on every lift.
@@ -97,7 +97,7 @@ The proofs take the claims of Stet's standard library as given, and stop at the 
 - Where a control lies for the right hand, with its anchor, the insets and the edges. The proofs about aiming, rolling, mirroring and what a layout change disturbs start from that place.
 - How far a stick is tilted between zero and full, its exact angle, and how far an overshoot drags its center.
 - Just where a pad's sectors end, and how far a held direction lasts into the next sector or the dead zone.
-- Which button gets a roll that's tied, that releases are reported before presses, and that a finger that lands twice releases as `:canceled`.
+- That releases are reported before presses, and that a finger that lands twice releases as `:canceled`.
 - The shapes, and the default sizes.
 
 Besides examples, random sessions on random layouts are compared with tests/model.tests, a plain version that shares no code with the package. Nothing has been tried on a real touchscreen.

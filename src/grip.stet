@@ -13,7 +13,8 @@ pub type Hold = stick(Lever) | pad(Rocker) | button
 // doesn't chatter. For buttons of the usual size, that's about half a millimeter past halfway.
 const roll_share = 0.85
 
-// Returns the control that a finger landing here was aimed at.
+// Returns the control that a finger landing here was aimed at. That's the topmost that it's on, or
+// else the nearest in reach.
 pub fn target(controls: [Placed], point: Point) -> Placed? {
   proved require is_possible(point.x, point.y), every control in controls { control.is_in_range() }
 
@@ -26,15 +27,28 @@ pub fn target(controls: [Placed], point: Point) -> Placed? {
 
   prove every control in controls { 0.0 <= radii(control, point) <= 1e20 }
 
-  controls
-    .filter(control => is_in_reach(control, point))
-    .min_by(control => radii_away(control, point))
+  prove every control in controls {
+    if covers(control, point) { reaches(control, point) }
+  }
+
+  if controls.last_where(control => is_on_face(control, point)) is some(top) { return top }
+  in_reach = controls.filter(control => is_in_reach(control, point))
+  nearest = try in_reach.min_by(control => radii_away(control, point))
+
+  // A tie goes to the later.
+  controls.last_where(control => {
+    is_in_reach(control, point) and radii_away(control, point) == radii_away(nearest, point)
+  })
 }
 
-// Distances are measured in each control's own radii. So a finger that's inside one control is
-// never given to another that it's outside. Where two overlap, the one on top has no advantage.
+// Distances are measured in each control's own radii. So a thumb that's inside a large button never
+// rolls onto a small one that it's outside.
 fn radii_away(control: Placed, point: Point) -> F64 {
   control.circle.distance_from_center(point) / control.circle.radius
+}
+
+fn is_on_face(control: Placed, point: Point) -> Bool {
+  control.circle.distance_from_center(point) <= control.circle.radius
 }
 
 fn is_in_reach(control: Placed, point: Point) -> Bool {

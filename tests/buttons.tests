@@ -101,7 +101,7 @@ test "two controls can't share a name" {
   expect Controls(twins, phone) fails DuplicateName { name: "a" }
 }
 
-test "a tie goes to the earlier in the layout" {
+test "a tie goes to the later in the layout" {
   // The finger is 1.2 radii from each.
   layout: List<Control> = [
     thumbs.button("jump", at(1000.0, 500.0), diameter: 10.0),
@@ -115,5 +115,5 @@ test "a tie goes to the earlier in the layout" {
   ordered = each(layout, layout.reversed())
   var controls = Controls(ordered, phone)
   controls.touch(1, 1060.0, 500.0)
-  expect controls.owned_by(1) == ordered[0].name
+  expect controls.owned_by(1) == ordered[1].name
 }

@@ -96,7 +96,7 @@ test "a thumb doesn't roll until the next button is in reach" {
   }
 }
 
-test "a roll that's tied between two buttons goes to the earlier in the layout" {
+test "a roll that's tied between two buttons goes to the later in the layout" {
   (upper, lower) = each(("a", "b"), ("b", "a"))
   layout = [
     thumbs.button(upper, at(400.0, 350.0), group: "face"),
@@ -106,6 +106,8 @@ test "a roll that's tied between two buttons goes to the earlier in the layout" 
 
   var controls = Controls(layout, phone)
   controls.touch(1, 200.0, 400.0)
-  controls.move(1, 400.0, 400.0)
-  expect controls.owned_by(1) == "a"
+
+  // The first spot is on both, and the second is outside both.
+  controls.move(1, each(400.0, 450.0), 400.0)
+  expect controls.owned_by(1) == "b"
 }
