@@ -10,7 +10,8 @@ pub fn at(x: F64, y: F64) -> Place { Place { anchor: :top_left, x: x / 10.0, y: 
 // The same width at a real phone's density, where a default button's radius is 39 pixels.
 pub const real_phone = Screen { width: 840.0, height: 390.0, pixels_per_mm: 6.0 }
 
-// That's (144, 270) on the real phone.
+// These are (420, 195) and (144, 270) on the real phone.
+pub const center = Place { anchor: :center }
 pub const lower_left = Place { anchor: :bottom_left, x: 24.0, y: 20.0 }
 
 pub fn is_near(tilt: Vec2<F64>, x: F64, y: F64) -> Bool {

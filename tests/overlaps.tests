@@ -1,8 +1,6 @@
 import thumbs { Button, Change, Control, Controls, Place }
-import ./helpers { real_phone }
+import ./helpers { center, real_phone }
 
-// That's (420, 195).
-const center = Place { anchor: :center }
 const a = Button.button("a")
 const b = Button.button("b")
 

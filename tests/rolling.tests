@@ -1,5 +1,5 @@
-import thumbs { Button, Controls }
-import ./helpers { at, phone }
+import thumbs { Button, Control, Controls, Insets, Place, Screen }
+import ./helpers { at, center, phone, real_phone }
 
 const a = Button.button("a")
 const b = Button.button("b")
@@ -110,4 +110,64 @@ test "a roll that's tied between two buttons goes to the later in the layout" {
   // The first spot is on both, and the second is outside both.
   controls.move(1, each(400.0, 450.0), 400.0)
   expect controls.owned_by(1) == "b"
+}
+
+const horn = Button.button("horn")
+const fire = Button.button("fire")
+const horn_control = thumbs.button("horn", center, group: "actions")
+const fire_control = thumbs.button("fire", Place { ..center, x: 15.0 }, group: "actions")
+const corner = Place { anchor: :top_left, x: 10.0, y: 10.0 }
+
+test "a button that appears beside a resting thumb doesn't fire until the thumb lands again" {
+  var controls = Controls([horn_control], real_phone)
+  controls.touch(1, 474.0, 195.0)
+  expect controls.take_changes() == [:pressed(horn)]
+  controls.set_layout([horn_control, fire_control])
+  for x in [475.0, 510.0] { controls.move(1, x, 195.0) }
+  expect controls.take_changes().is_empty()
+  controls.lift(1)
+  expect controls.take_changes() == [:released(horn, :lifted)]
+  controls.touch(1, 510.0, 195.0)
+  expect controls.take_changes() == [:pressed(fire)]
+  controls.move(1, 420.0, 195.0)
+  expect controls.take_changes() == [:released(fire, :moved), :pressed(horn)]
+}
+
+test "any change to a thumb's group ends its rolls, even one that's undone" {
+  lamp = thumbs.button("lamp", corner, group: "actions")
+  layout = [horn_control, fire_control, lamp]
+  var controls = Controls(layout, real_phone)
+  controls.touch(1, 420.0, 195.0)
+  match each(0..6) {
+    0 => controls.set_layout([horn_control, fire_control])
+    1 => controls.set_layout([fire_control, horn_control, lamp])
+    2 => controls.set_layout([horn_control, fire_control, Control { ..lamp, reach: 5.0 }])
+    3 => controls.set_layout([horn_control, fire_control, thumbs.button("lamp", corner)])
+    4 => controls.set_screen(Screen { ..real_phone, insets: Insets { top: 8.0, bottom: 8.0 } })
+    else => controls.set_hand(:left)
+  }
+
+  controls.set_layout(layout)
+  controls.set_screen(real_phone)
+  controls.set_hand(:right)
+  controls.move(1, 510.0, 195.0)
+  expect controls.take_changes() == [:pressed(horn)]
+}
+
+test "a change that leaves the group as it was doesn't affect rolls" {
+  var controls = Controls([horn_control, fire_control], real_phone)
+  controls.touch(1, 420.0, 195.0)
+  other = each(thumbs.button("pause", corner), thumbs.button("zoom", corner, group: "camera"))
+  controls.set_layout([other, horn_control, fire_control])
+  controls.move(1, 510.0, 195.0)
+  expect controls.take_changes() == [:pressed(horn), :released(horn, :moved), :pressed(fire)]
+}
+
+test "a finger that lands after the change rolls, though it shares a button with one that can't" {
+  var controls = Controls([horn_control], real_phone)
+  controls.touch(1, 420.0, 195.0)
+  controls.set_layout([horn_control, fire_control])
+  controls.touch(2, 420.0, 195.0)
+  for finger in [1, 2] { controls.move(finger, 510.0, 195.0) }
+  expect controls.owned_by(1) == "horn" and controls.owned_by(2) == "fire"
 }
