@@ -80,6 +80,14 @@ pub fn a_finger_doesnt_roll_without_moving(
 
 pub type Rearrangement = layout(List<Control>) | screen(Screen) | hand(Hand)
 
+fn rearrange(edit controls: Controls, rearrangement: Rearrangement) {
+  match rearrangement {
+    :layout(layout) => controls.set_layout(layout)
+    :screen(screen) => controls.set_screen(screen)
+    :hand(hand) => controls.set_hand(hand)
+  }
+}
+
 // A control that a layout change leaves as it was keeps its fingers, reads as it did, and is
 // neither pressed nor released.
 pub fn an_unchanged_control_isnt_disturbed(
@@ -111,17 +119,33 @@ pub fn an_unchanged_control_isnt_disturbed(
     }
   }
 
-  match rearrangement {
-    :layout(layout) => controls.set_layout(layout)
-    :screen(screen) => controls.set_screen(screen)
-    :hand(hand) => controls.set_hand(hand)
-  }
+  rearrange(edit controls, rearrangement)
 }
 
 spec fn is_part_of(button: Button, control: Control) -> Bool {
   match button {
     :button(name) | :pad(name, _) => name == control.name
   }
+}
+
+// After a layout change and a move, a finger has the control that it had, or the one that it would
+// have rolled onto anyway. This returns a twin that got the move alone.
+pub fn a_layout_change_causes_no_roll(
+  edit controls: Controls,
+  rearrangement: Rearrangement,
+  finger: Int,
+  x: F64,
+  y: F64,
+) -> Controls {
+  claim if succeeds and controls.owned_by(finger) is some(name) {
+    (old controls).owned_by(finger) == name or result.owned_by(finger) == name
+  }
+
+  var twin = controls
+  twin.move(finger, x, y)
+  rearrange(edit controls, rearrangement)
+  controls.move(finger, x, y)
+  twin
 }
 
 // For the left hand, a control is as far from the usable glass's left edge as it was from its right

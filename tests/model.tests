@@ -5,7 +5,13 @@ import vectors { Vec2, vec2 }
 
 // A finger that owns something. `degrees` is the way that a pad is pressed, clockwise from the
 // right. `thumb` is none on a stick that a layout change has stopped.
-pub data Finger { name: Text, center: Vec2<F64>, thumb: Vec2<F64>?, degrees: Int? = none }
+pub data Finger {
+  name: Text,
+  center: Vec2<F64>,
+  thumb: Vec2<F64>?,
+  degrees: Int? = none,
+  can_roll: Bool = true,
+}
 
 pub data Model {
   layout: List<Control>,
@@ -91,8 +97,9 @@ pub fn Model.move(edit self, id: Int, point: Vec2<F64>) {
     }
     :button(none) => {}
     :button(some(_)) => {
-      group = @layout.filter(other => other.kind == control.kind)
-      if @chosen(group, point) is some(next)
+      group = @group_of(control)
+      if finger.can_roll
+          and @chosen(group, point) is some(next)
           and @radii(next, point) < 0.85 * @radii(control, point) {
         finger.name = next.name
       }
@@ -118,17 +125,34 @@ fn degrees_apart(a: F64, b: Int) -> F64 {
   min(apart, 360.0 - apart)
 }
 
+fn Model.group_of(self, control: Control) -> List<Control> {
+  @layout.filter(other => other.kind == control.kind)
+}
+
+fn Model.is_undisturbed(self, was: Control, after: Model, now: Control) -> Bool {
+  (after.screen.width, after.screen.height) == (@screen.width, @screen.height)
+    and after.radius(now) == @radius(was)
+    and after.home(now) == @home(was)
+    and Control { ..now, place: was.place } == was
+}
+
 pub fn Model.rearrange(edit self, layout: [Control], screen: Screen, hand: Hand) {
   var after = Model { layout, screen, hand }
   for id, finger in @fingers {
     was = @named(finger.name) else panic("a finger's control is in the layout")
     now = after.named(finger.name) else continue
-    is_same = (screen.width, screen.height) == (@screen.width, @screen.height)
-      and after.radius(now) == @radius(was)
-      and after.home(now) == @home(was)
-      and Control { ..now, place: was.place } == was
-    if is_same {
-      after.fingers[id] = finger
+    if @is_undisturbed(was, after, now) {
+      group = @group_of(was)
+      new_group = after.group_of(now)
+      var kept = finger
+      if group.size != new_group.size { kept.can_roll = false }
+      for at, button in group {
+        if kept.can_roll {
+          kept.can_roll = @is_undisturbed(button, after, new_group[at])
+        }
+      }
+
+      after.fingers[id] = kept
     } else if was.kind is :stick(_) and now.kind is :stick(_) {
       after.fingers[id] = Finger { name: now.name, center: after.home(now), thumb: none }
     }
