@@ -7,7 +7,6 @@
 - **Should a floating stick's center stay clear of the edges?** Here it doesn't, so that it reads zero when it's touched. A thumb that lands 2 mm from an edge can only tilt it 0.07 that way. The alternative is a shorter throw toward that edge.
 - **Should a fixed stick have a shorter reach by default?** Here it's 25 mm, as for any stick, so a stray touch 36 mm from its center gives full tilt at once. A pad's is 6 mm.
 - **Should sliding off a button call it off?** Here the button stays down, and its release is `:lifted` however far away the finger is. So a player can't back out of an action that happens on release. The alternative is another cause for a lift that's out of reach.
-- **Should a thumb roll onto a button that it didn't aim for?** Here a roll looks only at the group. A resting thumb's next tremor rolls it onto a button that a layout change has just put there, which bends rule 6. A thumb on the rim of some other control also rolls onto a button of its group that's in reach. The alternative is to refuse both rolls.
 
 ## Rules that must always hold
 1. Once my thumb has a stick, it keeps it until it lifts, wherever it wanders, and no other finger can steer it.
@@ -15,7 +14,7 @@
 3. A floating stick reads zero at the moment I touch it.
 4. When I let go, everything stops: nothing stays pressed, and every stick reads zero.
 5. A stick never reads more than full tilt, and a pad never presses two opposite ways.
-6. A layout change never presses a button or pushes a stick for me.
+6. A layout change never presses a button or pushes a stick for me, even at my thumb's next tremor.
 7. Changing hands moves the controls to the other side, but left is still left.
 8. The hand, the screen and the layout each last until they're set again.
 9. A layout change doesn't disturb a control that it leaves as it was, and no control keeps its old size or settings. A screen of a new width or height disturbs them all, since it may have turned.
@@ -29,6 +28,8 @@
 - Fingers can share a button. The first presses it and the last releases it, and the release has the last one's cause.
 - A finger keeps its pad or its button wherever it wanders, unless it rolls onto another button of the same group.
 - A thumb that moves makes a landing's choice among the buttons of its group, and rolls if it's under 85% as far from that button as from the one that it holds. Each distance is from the center, in that button's own radii.
+- A roll ignores controls outside its group, so a thumb that's on one of those can still roll onto a button of its group that's in reach.
+- A finger whose group has changed doesn't get its rolls back when the change is undone. A change that leaves the group as it was doesn't affect rolls.
 - A pad's direction lasts 7 degrees into the next sector, and a quarter of the way into the dead zone. A thumb that turns further than that while it's in the dead zone releases the pad's directions, and presses no others.
 - An exact diagonal on a four-way pad goes to the first of right, down, left and up.
 - When one event both releases and presses, the releases are reported first.

@@ -69,7 +69,9 @@ Each control has a name of its own, a `Place`, a `diameter`, and a `reach`, whic
 | `owned_by(finger)` | The finger's control, or none if it's free for something else, such as a camera. |
 | `shapes()` | Circles and triangles in pixels, from back to front. Each names its control and its part, and says whether to light it up. |
 
-When the layout changes, a control that's just as it was, on a screen of the same width and height, isn't disturbed. So a new inset disturbs only the controls that it moves. Any other button or pad is released. Any other stick is stopped: it stays with its thumb, and reads zero however that thumb moves and whatever layout follows. **The user has to lift and land again to steer.** NOTES.md has the finer rules.
+When the layout changes, a control that's just as it was, on a screen of the same width and height, isn't disturbed. So a new inset disturbs only the controls that it moves. Any other button or pad is released. Any other stick is stopped: it stays with its thumb, and reads zero however that thumb moves and whatever layout follows. **The user has to lift and land again to steer.**
+
+Once a layout change adds, removes, disturbs or reorders any buttons of a finger's group, **that finger rolls no more until it lands again,** so a button can't fire by appearing beside it. Its own button stays down, unless the change disturbed that one. NOTES.md has the finer rules.
 
 If a half turn of the phone leaves your `Screen` the same, call `cancel_all()`. The package can't see that turn, and would take it for a thumb that had jumped across the glass.
 
@@ -88,7 +90,8 @@ These hold after any sequence of calls.
 - **Left is still left,** for either hand. After a touch or a move, neither axis of a stick reads away from the thumb, and unless the stick is stopped, each reads toward it once the thumb is 0.001 pixels past the dead zone along that axis. A pad presses a direction only if the thumb is on that side of its center. It does press it if the thumb is that far past the dead zone, and at least twice as far that way as sideways.
 - **A thumb in a dead zone starts nothing.** A stick reads zero there, and a pad presses no direction that wasn't down already.
 - **A finger gets the topmost control that it lands on,** rim included, and never one that's under it there. If it's on none, it gets the nearest in reach, measured from the center in each control's own radii, and the later in a tie. If its choice is another finger's stick or pad, it gets nothing.
-- **A thumb rolls** just when that same choice, made among the buttons of its group, is under 85% as many radii away as its own. No other move changes what a finger owns, and one that has landed doesn't roll without moving.
+- **A thumb rolls** just when that same choice, made among the buttons of its group, is under 85% as many radii away as its own, and no layout change has touched that group since it landed. No other move changes what a finger owns, and one that has landed doesn't roll without moving.
+- **A layout change causes no roll.** After a change and a move, a finger has no button but the one that it held, or the one that it would have rolled onto anyway.
 - **A release says why,** for a lift, a cancel, a move or a layout change, and none of those releases a button only to press it again.
 
 The proofs take the claims of Stet's standard library as given, and stop at the package's methods. They can't tell whether your app passes on every lift.

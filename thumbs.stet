@@ -4,7 +4,7 @@ pub module
 
 import vectors { Vec2, vec2 }
 import ./src/geometry { Coordinate, Point, is_possible, is_zero }
-import ./src/grip { Grip, covers, is_aimed_at, rolls_by_the_rule, target }
+import ./src/grip { Grip, covers, group_of, is_aimed_at, rolls_by_the_rule, target }
 import ./src/layout { Placed, has_unique_names, place_on }
 import ./src/pad as pads
 import ./src/presses { Presses }
@@ -124,6 +124,8 @@ pub type Controls {
   claim every pub method except [touch, move, lift, cancel, cancel_all] {
     @spares_the_unchanged(old self) and @lets_go_of_the_changed(old self)
   }
+  // It ends a finger's rolls just when it changes that finger's group, and never gives them back.
+  claim every pub method except [touch, move] { @ends_rolls_in_changed_groups(old self) }
   // Whatever happens, the changes that have been reported are only added to.
   claim every pub method { (old self).history().is_prefix_of(@history()) }
   // A change waits until the caller takes it.
@@ -148,7 +150,7 @@ pub fn Controls.new(controls: [Control], screen: Screen, hand: Hand = :right) ->
 // These three can be called at any time, even on every frame. A control that stays just as it was,
 // on a screen of the same width and height, isn't disturbed. Any other button or pad is released,
 // and its finger then owns nothing. Any other stick stays with its finger, and reads zero until
-// that touch ends.
+// that touch ends. A finger whose group of buttons has changed in any way rolls no more.
 pub fn Controls.set_layout(edit self, controls: [Control]) fails DuplicateName {
   claim succeeds == has_unique_names(controls)
   claim if succeeds { identical(@controls, controls) } else { identical(self, old self) }
@@ -176,8 +178,9 @@ fn Controls.rearrange(edit self, controls: [Control], screen: Screen, hand: Hand
   proved require has_unique_names(controls)
 
   is_same_glass = screen.width == @screen.width and screen.height == @screen.height
-  @placed = controls.map(control => place_on(screen, hand, control))
-  @grips = carried_over(@grips, @placed, is_same_glass)
+  placed = controls.map(control => place_on(screen, hand, control))
+  @grips = carried_over(@grips, @placed, placed, is_same_glass)
+  @placed = placed
   @controls = controls
   @screen = screen
   @hand = hand
@@ -213,6 +216,10 @@ pub fn Controls.touch(edit self, finger: Int, x: F64, y: F64) fails BadPosition 
       == if lever.stick.centering == :fixed { held.control.circle.center } else { vec2(x, y) }
   }
 
+  claim if succeeds and @grips.get(finger) is some(held) and held.hold is :button(can_roll) {
+    can_roll
+  }
+
   // A floating stick reads zero at the moment that it's touched.
   claim every control in @controls {
     if succeeds
@@ -233,7 +240,7 @@ pub fn Controls.touch(edit self, finger: Int, x: F64, y: F64) fails BadPosition 
 
   // With this step, the proof that only buttons are shared needs no long search.
   prove every _, rival in @grips {
-    rival.control.name != control.name or (rival.hold is :button and control.kind is :button(_))
+    rival.control.name != control.name or (rival.hold is :button(_) and control.kind is :button(_))
   }
 
   @grips[finger] = Grip(control, point)
@@ -261,10 +268,15 @@ pub fn Controls.move(edit self, finger: Int, x: F64, y: F64) fails BadPosition {
 
   // A finger keeps its stick or its pad, or its lack of a control, and only leaves a button by a
   // roll.
-  claim if (old @grips).get(finger) is some(was) and was.hold is :button {
+  claim if (old @grips).get(finger) is some(was) and was.hold is :button(can_roll) {
     if succeeds {
       @grips.get(finger) is some(now)
-        and rolls_by_the_rule(@placed, was.control, now.control, vec2(x, y))
+        and now.hold == was.hold
+        and if can_roll {
+          rolls_by_the_rule(@placed, was.control, now.control, vec2(x, y))
+        } else {
+          identical(now, was)
+        }
     }
   } else {
     @owned_by(finger) == (old self).owned_by(finger)
@@ -361,20 +373,29 @@ fn held_buttons(grips: Map<Int, Grip>) -> List<Button> {
   grips.values().flat_map(held => held.buttons())
 }
 
-fn carried_over(grips: Map<Int, Grip>, placed: [Placed], is_same_glass: Bool) -> Map<Int, Grip> {
+fn carried_over(
+  grips: Map<Int, Grip>,
+  before: [Placed],
+  placed: [Placed],
+  is_same_glass: Bool,
+) -> Map<Int, Grip> {
   proved require every _, held in grips { held.hold.suits(held.control) }
   proved require every control in placed { control.is_in_range() }
 
   claim every finger: Int {
     identical(
       result.get(finger),
-      if grips.get(finger) is some(held) { held.carried_over(placed, is_same_glass) } else { none },
+      if grips.get(finger) is some(held) {
+        held.carried_over(before, placed, is_same_glass)
+      } else {
+        none
+      },
     )
   }
 
   var kept = Map<Int, Grip>()
   for finger, held in grips {
-    if held.carried_over(placed, is_same_glass) is some(carried) { kept[finger] = carried }
+    if held.carried_over(before, placed, is_same_glass) is some(carried) { kept[finger] = carried }
   }
 
   kept
@@ -462,8 +483,27 @@ spec fn Controls.spares_the_unchanged(self, before: Controls) -> Bool {
   every finger: Int {
     every control in @controls {
       if before.owned_by(finger) == control.name and @has_unchanged(before, control) {
-        identical(@grips.get(finger), before.grips.get(finger))
+        @has_same_grip(before, finger)
       }
+    }
+  }
+}
+
+// Whether the finger holds just what it did. Only whether it can roll may differ.
+spec fn Controls.has_same_grip(self, before: Controls, finger: Int) -> Bool {
+  was = before.grips.get(finger) else return false
+  now = @grips.get(finger) else return false
+  identical(now.control, was.control)
+    and (identical(now.hold, was.hold) or (now.hold is :button(_) and was.hold is :button(_)))
+}
+
+spec fn Controls.ends_rolls_in_changed_groups(self, before: Controls) -> Bool {
+  every finger, held in @grips {
+    if held.hold is :button(can_roll) {
+      can_roll
+        == (before.grips.get(finger) is some(was)
+          and was.hold is :button(true)
+          and group_of(@placed, held.control) == group_of(before.placed, held.control))
     }
   }
 }
@@ -473,7 +513,7 @@ spec fn Controls.spares_the_unchanged(self, before: Controls) -> Bool {
 spec fn Controls.lets_go_of_the_changed(self, before: Controls) -> Bool {
   every finger, held in @grips {
     before.owned_by(finger) == held.control.name
-      and ((@has_same_glass(before) and identical(before.grips.get(finger), held))
+      and ((@has_same_glass(before) and @has_same_grip(before, finger))
         or @has_stopped_stick(finger))
   }
 }
@@ -488,7 +528,7 @@ spec fn Controls.points_toward(self, finger: Int, thumb: Point) -> Bool {
     :pad(rocker) => rocker.points_toward(thumb) and every direction: Direction {
       @is_down(:pad(name, direction)) == rocker.presses(direction)
     }
-    :button => true
+    :button(_) => true
   }
 }
 
@@ -502,7 +542,7 @@ spec fn Controls.respects_the_dead_zone(self, before: Controls, finger: Int, thu
     :pad(rocker) => not rocker.is_in_dead_zone(thumb) or every direction: Direction {
       if @is_down(:pad(name, direction)) { before.is_down(:pad(name, direction)) }
     }
-    :button => true
+    :button(_) => true
   }
 }
 
@@ -517,7 +557,7 @@ spec fn is_held(grips: Map<Int, Grip>, pressable: Button) -> Bool {
 spec fn only_buttons_are_shared(grips: Map<Int, Grip>) -> Bool {
   every finger, held in grips {
     every other, rival in grips {
-      finger == other or held.control.name != rival.control.name or held.hold is :button
+      finger == other or held.control.name != rival.control.name or held.hold is :button(_)
     }
   }
 }

@@ -1,4 +1,7 @@
 // What one finger owns, and how it gets it.
+
+part proofs/grip
+
 import ./geometry { Point, is_possible }
 import ./layout { Kind, Placed }
 import ./pad { Rocker, allows }
@@ -7,7 +10,9 @@ import ./stick { Lever }
 
 pub data Grip { control: Placed, hold: Hold }
 
-pub type Hold = stick(Lever) | pad(Rocker) | button
+// A thumb can roll until a layout change touches its group. After that, a button may be nearer than
+// its own though the thumb never moved toward it.
+pub type Hold = stick(Lever) | pad(Rocker) | button(can_roll: Bool)
 
 // A thumb only rolls once the next button is clearly nearer, so that one that rests between two
 // doesn't chatter. For buttons of the usual size, that's about half a millimeter past halfway.
@@ -61,7 +66,7 @@ pub fn Grip.new(control: Placed, point: Point) -> Grip {
   hold: Hold = match control.kind {
     :stick(stick) => :stick(Lever(stick, control.circle, point))
     :pad(pad) => :pad(Rocker(pad, control.circle, point))
-    :button(_) => :button
+    :button(_) => :button(true)
   }
 
   Grip { control, hold }
@@ -73,14 +78,16 @@ pub fn Grip.follow(edit self, controls: [Placed], point: Point) {
 
   claim @fits(controls)
   claim (@hold is :stick(_)) == (old @hold is :stick(_))
-    and (@hold is :button) == (old @hold is :button)
-  claim @hold is :button or @control.name == old @control.name
-  claim if @hold is :button { rolls_by_the_rule(controls, old @control, @control, point) }
+    and (@hold is :button(_)) == (old @hold is :button(_))
+  claim @hold is :button(_) or @control.name == old @control.name
+  claim if @hold is :button(true) { rolls_by_the_rule(controls, old @control, @control, point) }
 
   match edit @hold {
     :stick(lever) => lever.follow(point)
     :pad(rocker) => rocker.follow(point)
-    :button => if rolled_onto(controls, @control, point) is some(next) { @control = next }
+    :button(can_roll) => if can_roll and rolled_onto(controls, @control, point) is some(next) {
+      @control = next
+    }
   }
 }
 
@@ -93,24 +100,39 @@ fn rolled_onto(controls: [Placed], held: Placed, point: Point) -> Placed? {
   claim rolls_by_the_rule(controls, held, result else held, point)
 
   prove every control in controls { 0.0 <= radii(control, point) <= 1e20 }
-  if held.kind is not :button(some(_)) { return none }
-  next = try target(controls.filter(control => control.kind == held.kind), point)
+  next = try target(buttons_grouped_with(held, controls), point)
   if radii_away(next, point) < radii_away(held, point) * roll_share { next } else { none }
+}
+
+fn buttons_grouped_with(held: Placed, controls: [Placed]) -> List<Placed> {
+  if held.kind is not :button(some(_)) { return [] }
+  controls.filter(control => control.kind == held.kind)
+}
+
+fn has_group_changed(held: Placed, before: [Placed], controls: [Placed]) -> Bool {
+  claim result == (group_of(controls, held) != group_of(before, held))
+
+  // The first test saves copying the groups when an app sets the same layout on every frame.
+  controls != before and buttons_grouped_with(held, controls) != buttons_grouped_with(held, before)
 }
 
 // Returns what's left of the grip in a new layout. Glass of a new size disturbs every control,
 // since a rotation changes the numbers that a finger's position is given in.
-pub fn Grip.carried_over(self, controls: [Placed], is_same_glass: Bool) -> Grip? {
+pub fn Grip.carried_over(self, before: [Placed], controls: [Placed], is_same_glass: Bool) -> Grip? {
   proved require @hold.suits(@control), every control in controls { control.is_in_range() }
 
   claim if result is some(kept) {
     kept.control.name == @control.name
-      and (kept.hold is :button) == (@hold is :button)
+      and (kept.hold is :button(_)) == (@hold is :button(_))
       and kept.fits(controls)
   }
 
   control = try controls.first_where(control => control.name == @control.name)
-  if is_same_glass and control == @control { return self }
+  if is_same_glass and control == @control {
+    loses_rolls = @hold is :button(true) and has_group_changed(@control, before, controls)
+    return if loses_rolls { Grip { ..self, hold: :button(false) } } else { self }
+  }
+
   if @hold is not :stick(_) { return none }
   :stick(stick) = control.kind else return none
   Grip { control, hold: :stick(Lever { stick, base: control.circle, thumb: none }) }
@@ -122,13 +144,13 @@ pub fn Grip.buttons(self) -> List<Button> {
   match @hold {
     :stick(_) => []
     :pad(rocker) => rocker.directions().map(direction => Button.pad(@control.name, direction))
-    :button => [:button(@control.name)]
+    :button(_) => [:button(@control.name)]
   }
 }
 
 pub spec fn Grip.presses(self, button: Button) -> Bool {
   match button {
-    :button(name) => name == @control.name and @hold is :button
+    :button(name) => name == @control.name and @hold is :button(_)
     :pad(name, direction) =>
       name == @control.name and @hold is :pad(rocker) and rocker.presses(direction)
   }
@@ -150,7 +172,7 @@ pub spec fn Hold.suits(self, control: Placed) -> Bool {
       and rocker.pad == pad
       and allows(pad.ways, rocker.heading)
       and rocker.base == control.circle
-    :button => control.kind is :button(_)
+    :button(_) => control.kind is :button(_)
   }
 }
 
@@ -189,7 +211,7 @@ spec fn is_rolled_onto(group: [Placed], at: Int, held: Placed, point: Point) -> 
   is_aimed_at(group, at, point) and radii(group[at], point) < radii(held, point) * 0.85
 }
 
-spec fn group_of(controls: [Placed], held: Placed) -> [Placed] {
+pub spec fn group_of(controls: [Placed], held: Placed) -> [Placed] {
   if held.kind is :button(some(_)) { controls.filter(other => other.kind == held.kind) } else { [] }
 }
 

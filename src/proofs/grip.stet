@@ -1,0 +1,55 @@
+// Why a layout change that leaves a group as it was leaves its rolls alone too.
+part of grip
+
+// A roll depends on nothing but the thumb and its group.
+pub proof fn equal_groups_roll_alike(
+  one: [Placed],
+  other: [Placed],
+  held: Placed,
+  a: Placed,
+  b: Placed,
+  point: Point,
+) {
+  about rolls_by_the_rule(one, held, a, point), rolls_by_the_rule(other, held, b, point)
+
+  require rolls_by_the_rule(one, held, a, point), rolls_by_the_rule(other, held, b, point)
+  require group_of(one, held) == group_of(other, held)
+  require is_possible(point.x, point.y), every control in one { control.is_in_range() }
+
+  claim a.name == b.name
+
+  spec group = group_of(one, held)
+  spec twin = group_of(other, held)
+  prove every at in 0..group.size { measures_alike(group[at], twin[at], point) } by {
+    equal_controls_measure_alike(group[at], twin[at], point)
+  }
+
+  prove every at in 0..group.size {
+    is_aimed_at(group, at, point) == is_aimed_at(twin, at, point)
+  }
+
+  prove every at in 0..group.size {
+    is_rolled_onto(group, at, held, point) == is_rolled_onto(twin, at, held, point)
+  }
+
+  prove every i in 0..group.size {
+    every j in 0..group.size {
+      if is_aimed_at(group, i, point) and is_aimed_at(group, j, point) { i == j }
+    }
+  }
+}
+
+spec fn measures_alike(a: Placed, b: Placed, point: Point) -> Bool {
+  covers(a, point) == covers(b, point)
+    and reaches(a, point) == reaches(b, point)
+    and identical(radii(a, point), radii(b, point))
+}
+
+// Equal floats needn't be identical, since 0 equals -0.
+proof fn equal_controls_measure_alike(a: Placed, b: Placed, point: Point) {
+  require a == b, a.is_in_range(), is_possible(point.x, point.y)
+
+  claim measures_alike(a, b, point)
+
+  prove identical((point - a.circle.center).length(), (point - b.circle.center).length())
+}
