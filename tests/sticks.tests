@@ -1,6 +1,6 @@
 import thumbs { BadPosition, Centering, Control, Controls, DeadZone, Diameter, Screen, Stick }
 import vectors { vec2 }
-import ./helpers { at, is_near, phone }
+import ./helpers { at, is_near, lower_left, phone, real_phone }
 
 const zero = vec2(0.0, 0.0)
 
@@ -44,6 +44,29 @@ test "a fixed stick is measured from where it was laid out" {
   controls.move(1, 300.0, 900.0)
   controls.move(1, 300.0, 425.0)
   expect is_near(controls.tilt("drive"), 0.0, -0.25)
+}
+
+fn landed_on(stick: Control, x: F64) -> Controls {
+  var controls = Controls([stick], real_phone)
+  controls.touch(1, x, 270.0)
+  controls
+}
+
+test "a stray touch doesn't drive a fixed stick, though a near miss does" {
+  fixed = thumbs.stick("drive", lower_left, centering: :fixed)
+  expect is_near(landed_on(fixed, 251.0).tilt("drive"), 1.0, 0.0)
+  stray = landed_on(fixed, each(253.0, 360.0))
+  expect stray.owned_by(1) is none and stray.tilt("drive") == zero
+}
+
+test "a stick that floats, or is given a wide reach, is found from far away" {
+  stick = each(
+    thumbs.stick("drive", lower_left, reach: 25.0, centering: :fixed),
+    thumbs.stick("drive", lower_left, centering: :floating),
+    thumbs.stick("drive", lower_left),
+  )
+
+  expect landed_on(stick, 360.0).owned_by(1) == "drive"
 }
 
 test "a dragged center follows an overshoot, so turning back is short" {
