@@ -46,13 +46,13 @@ Each control has a name of its own, a `Place`, a `diameter`, and a `reach`, whic
 
 | Control | Diameter | Reach | Options, with the default first |
 |-|-|-|-|
-| `stick` | 24 | 25 | `centering`: `:dragged` centers where the thumb lands and follows an overshoot, `:floating` does only the first, and `:fixed` does neither. `dead_zone`: 0.1 of the radius |
+| `stick` | 24 | 25, or 6 if it's `:fixed` | `centering`: `:dragged` centers where the thumb lands and follows an overshoot, `:floating` does only the first, and `:fixed` does neither. `dead_zone`: 0.1 of the radius |
 | `pad` | 26 | 6 | `ways`: `:eight`, where a diagonal presses two directions, or `:four`. `dead_zone`: 0.2 of the radius |
 | `button` | 13 | 4 | `group`: none, or a name. A thumb can roll between the buttons of one group |
 
 - A `Place` puts the center `x` and `y` inward from an anchor, which is a corner, the middle of an edge or the center. From a middle, they go rightward and downward.
 - Where controls overlap, the later in the layout is drawn on top and gets the touch. So list a button after the pad that it lies on. A stick counts where it's laid out, wherever it has floated.
-- Give a `:fixed` stick a small `reach`, since it tilts at once toward wherever it's touched.
+- If you give a `:fixed` stick a `reach`, keep it small, since it tilts at once toward wherever it's touched.
 - A `Screen` is in the same pixels as your touches, with (0, 0) at the top left. On a phone there are about 6 points, dp or CSS pixels to the millimeter. Give it `insets` to keep clear of a notch.
 - Write the layout for the right hand. For `:left`, the places are mirrored and the directions aren't. A place with `is_mirrored: false` stays put. Mirroring swaps a pair of separate left and right buttons, so steer with a pad or a stick.
 

@@ -52,17 +52,19 @@ BadPosition is Shown {
   }
 }
 
-// The default reach is wide, so that a floating stick can be found without looking. Pass a small
-// one for a fixed stick, which tilts at once toward wherever it's touched.
+// The default reach is 25, so that a floating stick can be found without looking. For a fixed stick
+// it's 6, since that tilts at once toward wherever it's touched.
 pub fn stick(
   name: Str,
   place: Place,
   diameter: Diameter = 24.0,
-  reach: Reach = 25.0,
+  reach: Reach? = none,
   centering: Centering = :dragged,
   dead_zone: DeadZone = 0.1,
 ) -> Control {
-  Control { name, kind: :stick(Stick { centering, dead_zone }), place, diameter, reach }
+  usual_reach: Reach = if centering == :fixed { 6.0 } else { 25.0 }
+  kind = Kind.stick(Stick { centering, dead_zone })
+  Control { name, kind, place, diameter, reach: reach else usual_reach }
 }
 
 pub fn pad(

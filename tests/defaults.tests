@@ -8,6 +8,8 @@ test "the default sizes and settings are those in the README" {
   pad = Pad { ways: :eight, dead_zone: 0.2 }
   expect thumbs.stick("a", place)
     == Control { name: "a", kind: :stick(stick), place, diameter: 24.0, reach: 25.0 }
+  expect thumbs.stick("a", place, centering: :floating).reach == 25.0
+  expect thumbs.stick("a", place, centering: :fixed).reach == 6.0
   expect thumbs.pad("a", place)
     == Control { name: "a", kind: :pad(pad), place, diameter: 26.0, reach: 6.0 }
   expect thumbs.button("a", place)

@@ -4,7 +4,7 @@ import ./helpers { at, is_near, lower_left, phone, real_phone }
 
 const zero = vec2(0.0, 0.0)
 
-// The stick has a radius of 100 pixels, and reaches 250 more.
+// The stick has a radius of 100 pixels, and reaches 250 more, or 60 if it's fixed.
 fn rover(centering: Centering = :dragged, dead_zone: DeadZone = 0.0) -> Controls {
   Controls(
     [
