@@ -1,12 +1,5 @@
 # Notes
 
-## Open questions
-- **Does a layout change take a stick from its finger?** The spec says that a finger keeps a stick until it lifts. Here it does so through any layout that still has a stick of that name, and loses it only if the stick is removed.
-- **Does a thumb that's between two buttons press both?** Here it doesn't. A finger owns one control at a time, so a roll releases one button and presses the next.
-- **Is a roll between buttons of different sizes measured in pixels or in radii?** The spec doesn't say. Here it's in each button's own radii, as a landing is. In pixels, a thumb that's inside a large button could roll onto a small one that it's outside.
-- **Should a floating stick's center stay clear of the edges?** Here it doesn't, so that it reads zero when it's touched. A thumb that lands 2 mm from an edge can only tilt it 0.07 that way. The alternative is a shorter throw toward that edge.
-- **Should sliding off a button call it off?** Here the button stays down, and its release is `:lifted` however far away the finger is. So a player can't back out of an action that happens on release. The alternative is another cause for a lift that's out of reach.
-
 ## Rules that must always hold
 1. Once my thumb has a stick, it keeps it until it lifts, wherever it wanders, and no other finger can steer it.
 2. Every press gets exactly one release, even if my touch is canceled or the layout changes.
@@ -24,9 +17,11 @@
 - A finger gets its control when it lands. One that lands on bare glass gets nothing that it later passes over.
 - A finger that lands inside or on the rim of any controls gets the latest of them in the layout. One that's inside none gets the control in reach whose center is the fewest of its own radii away, and a tie goes to the later.
 - If that's a stick or a pad that another finger has, the new finger gets nothing, even after the other lifts.
+- A finger keeps its stick through any layout that still has a stick of that name.
 - Fingers can share a button. The first presses it and the last releases it, and the release has the last one's cause.
-- A finger keeps its pad or its button wherever it wanders, unless it rolls onto another button of the same group.
+- A finger keeps its pad or its button wherever it wanders, unless it rolls onto another button of the same group. Sliding off a button doesn't call it off: it stays down, and its release is `:lifted` however far away the finger is.
 - A thumb that moves makes a landing's choice among the buttons of its group, and rolls if it's under 85% as far from that button as from the one that it holds. Each distance is from the center, in that button's own radii.
+- A roll never holds two buttons. It releases one and presses the next.
 - A roll ignores controls outside its group, so a thumb that's on one of those can still roll onto a button of its group that's in reach.
 - A finger whose group has changed doesn't get its rolls back when the change is undone. A change that leaves the group as it was doesn't affect rolls.
 - A pad's direction lasts 7 degrees into the next sector, and a quarter of the way into the dead zone. A thumb that turns further than that while it's in the dead zone releases the pad's directions, and presses no others.
@@ -36,5 +31,5 @@
 - A finger whose control was taken by a layout change owns nothing until it lands again.
 - A stopped stick is still its thumb's, so no other finger can get it. It's drawn active, where the current layout puts it, with its knob centered.
 - A control that would hang over an edge or an inset is moved in, and one that can't fit is centered. Controls are never shrunk, so they may overlap on a small screen.
-- A floating stick is centered exactly where the thumb lands, even if its base then hangs over an edge.
+- A floating stick is centered exactly where the thumb lands, even if its base then hangs over an edge, which leaves little room to tilt it that way.
 - A full tilt may read a hair short of 1 by rounding, even along an axis, so don't compare it with `==`.
