@@ -81,7 +81,7 @@ These hold after any sequence of calls.
 - **Every press gets exactly one release.** Each button's changes go press, release, press, release, and `take_changes` gives each of them once, in order. A button is down just while a finger holds it, so once the fingers have lifted or been canceled, every press has had its release and every stick reads zero.
 - **A floating or dragged stick reads zero** at the moment that it's touched.
 - **Only a finger that lands or moves starts anything.** After a layout change, nothing is down that wasn't already, and each stick reads as it did or reads zero.
-- **A held stick that a layout change disturbs reads zero** for as long as that touch has it, through any moves and any later layouts.
+- **A held stick that a layout change disturbs reads zero** for as long as that touch has it, through any moves and any later layouts. No touch or move stops a stick, so the next touch steers as usual.
 - **A layout change disturbs only what it changes.** A control that's the same in both layouts and stays in the same place, on a screen of the same width and height, keeps its fingers, reads as it did, and is neither released nor pressed. No finger goes on with a control's old size or settings.
 - **The layout, the screen and the hand each last** until they're set again, and the controls are always placed from the latest of all three.
 - **A stick never reads past full tilt,** even by rounding. Its length, its squared length and the size of each axis are at most 1, and are never NaN.
@@ -101,7 +101,7 @@ The proofs take the claims of Stet's standard library as given, and stop at the 
 - How far a stick is tilted between zero and full, its exact angle, and how far an overshoot drags its center.
 - Just where a pad's sectors end, and how far a held direction lasts into the next sector or the dead zone.
 - That releases are reported before presses, and that a finger that lands twice releases as `:canceled`.
-- The shapes, and the default sizes.
+- The shapes, and the default sizes and reaches.
 
 Besides examples, random sessions on random layouts are compared with tests/model.tests, a plain version that shares no code with the package. Nothing has been tried on a real touchscreen.
 

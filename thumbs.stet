@@ -218,6 +218,8 @@ pub fn Controls.touch(edit self, finger: Int, x: F64, y: F64) fails BadPosition 
       == if lever.stick.centering == :fixed { held.control.circle.center } else { vec2(x, y) }
   }
 
+  // A new touch starts afresh, whatever a layout change did to the last one.
+  claim if succeeds { not @has_stopped_stick(finger) }
   claim if succeeds and @grips.get(finger) is some(held) and held.hold is :button(can_roll) {
     can_roll
   }
@@ -255,6 +257,7 @@ pub fn Controls.move(edit self, finger: Int, x: F64, y: F64) fails BadPosition {
   claim if fails { identical(self, old self) }
   claim @leaves_others_alone(old self, finger)
   claim @reports(old self, :moved)
+  claim @has_stopped_stick(finger) == (old self).has_stopped_stick(finger)
   claim if succeeds and not (old self).has_stopped_stick(finger) {
     @points_toward(finger, vec2(x, y))
   }
