@@ -28,10 +28,6 @@ pub proof fn equal_groups_roll_alike(
     is_aimed_at(group, at, point) == is_aimed_at(twin, at, point)
   }
 
-  prove every at in 0..group.size {
-    is_rolled_onto(group, at, held, point) == is_rolled_onto(twin, at, held, point)
-  }
-
   prove every i in 0..group.size {
     every j in 0..group.size {
       if is_aimed_at(group, i, point) and is_aimed_at(group, j, point) { i == j }
