@@ -23,6 +23,7 @@ pub type Anchor = layout.Anchor
 pub type Place = layout.Place
 pub type Kind = layout.Kind
 pub type Control = layout.Control
+pub type Zone = layout.Zone
 pub type Stick = sticks.Stick
 pub type Centering = sticks.Centering
 pub type DeadZone = sticks.DeadZone
@@ -35,12 +36,23 @@ pub type Change = presses.Change
 pub type Outline = shapes.Outline
 pub type Part = shapes.Part
 pub type Shape = shapes.Shape
+pub type ZoneHint = shapes.ZoneHint
+pub type Rectangle = geometry.Rectangle
 
 // Two controls in a layout have the same name.
 pub data DuplicateName { name: Text }
 
 DuplicateName is Shown {
   fn text(self) -> Text { "the layout has two controls named {@name}" }
+}
+
+// The zone for the control of this name has an edge outside 0 to 1, or no width or height.
+pub data BadZone { name: Text }
+
+BadZone is Shown {
+  fn text(self) -> Text {
+    "the zone of {@name} needs edges from 0 to 1, and a positive width and height"
+  }
 }
 
 // A touch's position is infinite, NaN or over a billion pixels away.
@@ -93,6 +105,7 @@ pub fn button(
 // it lands until it lifts, such as a browser's pointer id.
 pub type Controls {
   controls: List<Control>,
+  zones: Map<Text, Zone> = Map(),
   pub readonly screen: Screen,
   pub readonly hand: Hand,
   placed: List<Placed>,
@@ -106,14 +119,18 @@ pub type Controls {
   claim every i, control in @controls {
     @placed[i].name == control.name and identical(@placed[i].kind, control.kind)
   }
-  // Each control lies where today's screen and hand put it.
-  claim every i, control in @controls { identical(@placed[i], place_on(@screen, @hand, control)) }
+  claim are_valid(@zones)
+  // Each control lies where today's screen and hand put it, with today's zone.
+  claim every i, control in @controls {
+    identical(@placed[i], place_on(@screen, @hand, control, @zones.get(control.name)))
+  }
   claim every control in @placed { control.is_in_range() }
   // A finger never works a control by an earlier layout's size or settings.
   claim every _, held in @grips { held.fits(@placed) }
   claim only_buttons_are_shared(@grips)
-  // The layout, the screen and the hand each last until they're set again.
+  // Whatever is set lasts until it's set again.
   claim every pub method except [set_layout] { identical(@controls, old @controls) }
+  claim every pub method except [set_zones] { identical(@zones, old @zones) }
   claim every pub method except [set_screen] { identical(@screen, old @screen) }
   claim every pub method except [set_hand] { @hand == old @hand }
   // A finger keeps its stick until its own touch ends, or the layout has no such stick.
@@ -143,6 +160,7 @@ pub fn Controls.new(controls: [Control], screen: Screen, hand: Hand = :right) ->
   }
 
   claim if succeeds { result.grips.is_empty() and result.history().is_empty() }
+  claim if succeeds { result.zones.is_empty() }
 
   check_names(controls)
   placed = controls.map(control => place_on(screen, hand, control))
@@ -159,31 +177,52 @@ pub fn Controls.set_layout(edit self, controls: [Control]) fails DuplicateName {
   claim @reports(old self, :layout_changed)
 
   check_names(controls)
-  @rearrange(controls, @screen, @hand)
+  @rearrange(controls, @zones, @screen, @hand)
 }
 
 pub fn Controls.set_screen(edit self, screen: Screen) {
   claim identical(@screen, screen)
   claim @reports(old self, :layout_changed)
 
-  @rearrange(@controls, screen, @hand)
+  @rearrange(@controls, @zones, screen, @hand)
 }
 
 pub fn Controls.set_hand(edit self, hand: Hand) {
   claim @hand == hand
   claim @reports(old self, :layout_changed)
 
-  @rearrange(@controls, @screen, hand)
+  @rearrange(@controls, @zones, @screen, hand)
 }
 
-fn Controls.rearrange(edit self, controls: [Control], screen: Screen, hand: Hand) {
-  proved require has_unique_names(controls)
+// Replaces all the zones, which are keyed by their controls' names. One whose name isn't in the
+// layout does nothing until it is. This disturbs no control, but a finger rolls no more if it
+// changes the zone of a button in that finger's group.
+pub fn Controls.set_zones(edit self, zones: Map<Text, Zone>) fails BadZone {
+  claim succeeds == are_valid(zones)
+  claim if succeeds { identical(@zones, zones) } else { identical(self, old self) }
+
+  for name, zone in zones {
+    if not zone.is_valid() { fail BadZone { name } }
+  }
+
+  @rearrange(@controls, zones, @screen, @hand)
+}
+
+fn Controls.rearrange(
+  edit self,
+  controls: [Control],
+  zones: Map<Text, Zone>,
+  screen: Screen,
+  hand: Hand,
+) {
+  proved require has_unique_names(controls), are_valid(zones)
 
   is_same_glass = screen.width == @screen.width and screen.height == @screen.height
-  placed = controls.map(control => place_on(screen, hand, control))
+  placed = controls.map(control => place_on(screen, hand, control, zones.get(control.name)))
   @grips = carried_over(@grips, @placed, placed, is_same_glass)
   @placed = placed
   @controls = controls
+  @zones = zones
   @screen = screen
   @hand = hand
   @presses.settle(held_buttons(@grips), :layout_changed)
@@ -359,6 +398,14 @@ pub fn Controls.shapes(self) -> List<Shape> {
   @placed.flat_map(control => shapes_of(control, @grip_on(control.name)?.hold, @presses.down))
 }
 
+// Returns where the zones lie, in the layout's order. There are none if the insets leave no glass.
+pub fn Controls.zone_hints(self) -> List<ZoneHint> {
+  @placed.filter_map(control => ZoneHint {
+    control: control.name,
+    area: try (try control.zone).area,
+  })
+}
+
 fn Controls.grip_on(self, name: Str) -> read Grip? {
   claim (result is not none) == any finger: Int { @owned_by(finger) == name }
   claim if result is some(found) {
@@ -494,11 +541,12 @@ spec fn Controls.spares_the_unchanged(self, before: Controls) -> Bool {
   }
 }
 
-// Whether the finger holds just what it did. Only whether it can roll may differ.
+// Whether the finger holds just what it did. Only its control's zone and whether it can roll may
+// differ.
 spec fn Controls.has_same_grip(self, before: Controls, finger: Int) -> Bool {
   was = before.grips.get(finger) else return false
   now = @grips.get(finger) else return false
-  identical(now.control, was.control)
+  identical(now.control, Placed { ..was.control, zone: now.control.zone })
     and (identical(now.hold, was.hold) or (now.hold is :button(_) and was.hold is :button(_)))
 }
 
@@ -553,6 +601,12 @@ spec fn Controls.respects_the_dead_zone(self, before: Controls, finger: Int, thu
 
 spec fn Controls.reports(self, before: Controls, cause: Cause) -> Bool {
   @presses.reports_only_differences(before.presses, cause)
+}
+
+spec fn are_valid(zones: Map<Text, Zone>) -> Bool {
+  every _, zone in zones {
+    0.0 <= zone.left < zone.right <= 1.0 and 0.0 <= zone.top < zone.bottom <= 1.0
+  }
 }
 
 spec fn is_held(grips: Map<Int, Grip>, pressable: Button) -> Bool {

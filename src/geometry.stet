@@ -20,6 +20,8 @@ pub fn Circle.nearest_to(self, point: Point) -> Point {
   if distance <= @radius { point } else { @center + (point - @center) / distance * @radius }
 }
 
+pub data Rectangle { left: F64, top: F64, right: F64, bottom: F64 }
+
 pub spec fn is_zero(vector: Vec2<F64>) -> Bool { vector.x == 0.0 and vector.y == 0.0 }
 
 pub spec fn is_possible(x: F64, y: F64) -> Bool { x.abs() <= 1e9 and y.abs() <= 1e9 }

@@ -128,9 +128,12 @@ pub fn Grip.carried_over(self, before: [Placed], controls: [Placed], is_same_gla
   }
 
   control = try controls.first_where(control => control.name == @control.name)
-  if is_same_glass and control == @control {
+  if is_same_glass and control.is_like(@control) {
     loses_rolls = @hold is :button(true) and has_group_changed(@control, before, controls)
-    return if loses_rolls { Grip { ..self, hold: :button(false) } } else { self }
+    return Grip {
+      control: Placed { ..@control, zone: control.zone },
+      hold: if loses_rolls { :button(false) } else { @hold },
+    }
   }
 
   if @hold is not :stick(_) { return none }

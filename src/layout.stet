@@ -1,6 +1,6 @@
 // What the developer lays out in millimeters, and where that falls on a screen in pixels.
 import vectors { vec2 }
-import ./geometry { Circle }
+import ./geometry { Circle, Rectangle }
 import ./pad { Pad }
 import ./stick { Stick }
 
@@ -57,32 +57,82 @@ pub data Control {
   kind: Kind,
   place: Place,
   diameter: Diameter,
-  // How far outside the rim a finger can land and still get the control.
+  // How far outside the rim a finger can land and still get the control, unless it has a zone.
   reach: Reach,
 }
 
-// A control as it lies on one screen, for one hand. Its lengths are in pixels.
-pub data Placed { name: Text, kind: Kind, circle: Circle, reach: F64 }
+// Where a finger can land to get a control, in place of its reach. Each edge is a share of the
+// usable glass, from its left or its top. This isn't a field of Control, since a new field would
+// break any program with a pattern that lists them all.
+pub data Zone { left: F64 = 0.0, top: F64 = 0.0, right: F64 = 1.0, bottom: F64 = 1.0 }
 
-pub fn place_on(screen: Screen, hand: Hand, control: Control) -> Placed {
+pub fn Zone.is_valid(self) -> Bool {
+  0.0 <= @left < @right <= 1.0 and 0.0 <= @top < @bottom <= 1.0
+}
+
+// A control as it lies on one screen, for one hand. Its lengths are in pixels.
+pub data Placed { name: Text, kind: Kind, circle: Circle, reach: F64, zone: PlacedZone? }
+
+// `area` is none if the insets leave no glass. The shares are kept so that a change shows even
+// then.
+pub data PlacedZone { shares: Zone, area: Rectangle? }
+
+// Whether the two are the same, apart from their zones.
+pub fn Placed.is_like(self, other: Placed) -> Bool {
+  @name == other.name and @kind == other.kind and @circle == other.circle and @reach == other.reach
+}
+
+pub fn place_on(screen: Screen, hand: Hand, control: Control, zone: Zone? = none) -> Placed {
   claim result.name == control.name and identical(result.kind, control.kind)
-  claim result.is_in_range()
+  claim if zone is some(shares) {
+    not shares.is_valid() or result.is_in_range()
+  } else {
+    result.is_in_range()
+  }
 
   Control { name, kind, place, diameter, reach } = control
   scale = screen.pixels_per_mm
   radius = diameter / 2.0 * scale
-  across = Span { start: screen.insets.left, end: screen.width - screen.insets.right }
-  down = Span { start: screen.insets.top, end: screen.height - screen.insets.bottom }
-  x = across.position(place.anchor.horizontal, place.x * scale, radius)
-  y = down.position(place.anchor.vertical, place.y * scale, radius)
+  x = screen.across().position(place.anchor.horizontal, place.x * scale, radius)
+  y = screen.down().position(place.anchor.vertical, place.y * scale, radius)
+  is_flipped = place.is_flipped_for(hand)
+  center = vec2(if is_flipped { screen.across().mirrored(x) } else { x }, y)
+  Placed {
+    name,
+    kind,
+    circle: Circle { center, radius },
+    reach: reach * scale,
+    zone: zone.map(shares => PlacedZone { shares, area: shares.area_on(screen, is_flipped) }),
+  }
+}
 
-  // The mirror is in the middle of the usable glass, since a notch doesn't change sides.
-  center = vec2(if hand == :left and place.is_mirrored { across.mirrored(x) } else { x }, y)
-  Placed { name, kind, circle: Circle { center, radius }, reach: reach * scale }
+fn Place.is_flipped_for(self, hand: Hand) -> Bool { hand == :left and @is_mirrored }
+
+fn Zone.area_on(self, screen: Screen, is_flipped: Bool) -> Rectangle? {
+  across = screen.across()
+  down = screen.down()
+  if across.end <= across.start or down.end <= down.start { return none }
+
+  // Measuring from the other side keeps an edge on the glass's own, which `mirrored` could round.
+  backward = Span { start: across.end, end: across.start }
+  Rectangle {
+    left: if is_flipped { backward.at(@right) } else { across.at(@left) },
+    top: down.at(@top),
+    right: if is_flipped { backward.at(@left) } else { across.at(@right) },
+    bottom: down.at(@bottom),
+  }
 }
 
 // The usable part of one of the screen's axes.
 data Span { start: F64, end: F64 }
+
+fn Screen.across(self) -> Span { Span { start: @insets.left, end: @width - @insets.right } }
+fn Screen.down(self) -> Span { Span { start: @insets.top, end: @height - @insets.bottom } }
+
+// A share of 1 is the end itself, which the sum could miss by rounding.
+fn Span.at(self, share: F64) -> F64 {
+  if share == 1.0 { @end } else { @start + (@end - @start) * share }
+}
 
 // A control that would hang over an edge is moved in, and not shrunk, since thumbs stay the same
 // size. One that's too large to fit is centered.
@@ -99,6 +149,7 @@ fn Span.position(self, alignment: Alignment, offset: F64, radius: F64) -> F64 {
   if lowest <= highest { wanted.clamp(lowest, highest) } else { middle }
 }
 
+// The mirror is in the middle of the usable glass, since a notch doesn't change sides.
 fn Span.mirrored(self, position: F64) -> F64 { @start + @end - position }
 
 pub spec fn has_unique_names(controls: [Control]) -> Bool {
@@ -107,4 +158,7 @@ pub spec fn has_unique_names(controls: [Control]) -> Bool {
   }
 }
 
-pub spec fn Placed.is_in_range(self) -> Bool { @circle.is_in_range() and 0.0 <= @reach <= 2e9 }
+// A zone equals itself unless it holds a NaN.
+pub spec fn Placed.is_in_range(self) -> Bool {
+  @circle.is_in_range() and 0.0 <= @reach <= 2e9 and @zone == @zone
+}

@@ -1,6 +1,6 @@
 // The shapes that a control is drawn with, in pixels. Colors and labels are left to the app.
 import vectors { Vec2, vec2 }
-import ./geometry { Circle }
+import ./geometry { Circle, Rectangle }
 import ./grip { Hold }
 import ./layout { Placed }
 import ./presses { Button, Direction }
@@ -14,6 +14,9 @@ pub type Part = stick_base | knob | pad_base | arrow(Direction) | button
 
 // A button or an arrow is active while it's down, and any other part while a finger owns it.
 pub data Shape { control: Text, part: Part, outline: Outline, is_active: Bool }
+
+// Where a control's zone lies.
+pub data ZoneHint { control: Text, area: Rectangle }
 
 // These are in radii of the control.
 const knob_radius = 0.45

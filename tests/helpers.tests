@@ -1,4 +1,4 @@
-import thumbs { Place, Screen }
+import thumbs { Controls, Place, Screen, Zone }
 import vectors { Vec2 }
 
 // 140 mm by 70 mm, with ten pixels to the millimeter so that positions are easy to work out.
@@ -13,6 +13,23 @@ pub const real_phone = Screen { width: 840.0, height: 390.0, pixels_per_mm: 6.0 
 // These are (420, 195) and (144, 270) on the real phone.
 pub const center = Place { anchor: :center }
 pub const lower_left = Place { anchor: :bottom_left, x: 24.0, y: 20.0 }
+
+// The README's layout. On the real phone, horn is at (666, 324) and lamp is at (756, 288).
+pub const rover = [
+  thumbs.stick("drive", lower_left),
+  thumbs.button("horn", Place { anchor: :bottom_right, x: 29.0, y: 11.0 }, group: "actions"),
+  thumbs.button("lamp", Place { anchor: :bottom_right, x: 14.0, y: 17.0 }, group: "actions"),
+]
+
+pub const left_half = Zone { right: 0.5 }
+pub const right_half = Zone { left: 0.5 }
+
+// That layout, with the left half as drive's zone.
+pub fn zoned_rover(screen: Screen = real_phone) -> Controls {
+  var controls = Controls(rover, screen)
+  controls.set_zones(Map.of_pairs([("drive", left_half)]))
+  controls
+}
 
 pub fn is_near(tilt: Vec2<F64>, x: F64, y: F64) -> Bool {
   tilt.x.is_near(x, 1e-9) and tilt.y.is_near(y, 1e-9)
