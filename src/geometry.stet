@@ -22,7 +22,16 @@ pub fn Circle.nearest_to(self, point: Point) -> Point {
 
 pub data Rectangle { left: F64, top: F64, right: F64, bottom: F64 }
 
+// The edges count as inside.
+pub fn Rectangle.contains(self, point: Point) -> Bool {
+  @left <= point.x <= @right and @top <= point.y <= @bottom
+}
+
 pub spec fn is_zero(vector: Vec2<F64>) -> Bool { vector.x == 0.0 and vector.y == 0.0 }
+
+pub spec fn is_inside(area: Rectangle, point: Point) -> Bool {
+  area.left <= point.x and point.x <= area.right and area.top <= point.y and point.y <= area.bottom
+}
 
 pub spec fn is_possible(x: F64, y: F64) -> Bool { x.abs() <= 1e9 and y.abs() <= 1e9 }
 

@@ -2,7 +2,7 @@
 
 part proofs/grip
 
-import ./geometry { Point, is_possible }
+import ./geometry { Point, is_inside, is_possible }
 import ./layout { Kind, Placed }
 import ./pad { Rocker, allows }
 import ./presses { Button }
@@ -19,7 +19,7 @@ pub type Hold = stick(Lever) | pad(Rocker) | button(can_roll: Bool)
 const roll_share = 0.85
 
 // Returns the control that a finger landing here was aimed at. That's the topmost that it's on, or
-// else the nearest in reach.
+// else the nearest in reach, or else the latest whose zone it's in.
 pub fn target(controls: [Placed], point: Point) -> Placed? {
   proved require is_possible(point.x, point.y), every control in controls { control.is_in_range() }
 
@@ -38,7 +38,8 @@ pub fn target(controls: [Placed], point: Point) -> Placed? {
 
   if controls.last_where(control => is_on_face(control, point)) is some(top) { return top }
   in_reach = controls.filter(control => is_in_reach(control, point))
-  nearest = try in_reach.min_by(control => radii_away(control, point))
+  nearest = in_reach.min_by(control => radii_away(control, point))
+    else return controls.last_where(control => is_in_zone(control, point))
 
   // A tie goes to the later.
   controls.last_where(control => {
@@ -56,8 +57,14 @@ fn is_on_face(control: Placed, point: Point) -> Bool {
   control.circle.distance_from_center(point) <= control.circle.radius
 }
 
+// A zone replaces the reach.
 fn is_in_reach(control: Placed, point: Point) -> Bool {
-  control.circle.distance_from_center(point) <= control.circle.radius + control.reach
+  control.zone is none
+    and control.circle.distance_from_center(point) <= control.circle.radius + control.reach
+}
+
+fn is_in_zone(control: Placed, point: Point) -> Bool {
+  control.zone is some(zone) and zone.area is some(area) and area.contains(point)
 }
 
 pub fn Grip.new(control: Placed, point: Point) -> Grip {
@@ -179,20 +186,24 @@ pub spec fn Hold.suits(self, control: Placed) -> Bool {
   }
 }
 
-// Whether the control at this index is in reach, and comes before every other for a finger here.
+// Whether the control at this index reaches a finger here, and comes before every other.
 pub spec fn is_aimed_at(controls: [Placed], at: Int, point: Point) -> Bool {
   0 <= at < controls.size and reaches(controls[at], point) and every other, rival in controls {
     other == at or beats(controls[at], rival, at > other, point)
   }
 }
 
-// The later in the layout is on top. It wins where both cover the point, and where they're tied.
+// A face beats a reach, and a reach beats a zone. The later in the layout is on top. It wins
+// between two faces, between two zones, and between two reaches that are tied.
 spec fn beats(control: Placed, rival: Placed, is_on_top: Bool, point: Point) -> Bool {
   if covers(rival, point) {
     covers(control, point) and is_on_top
+  } else if covers(control, point) or not reaches(rival, point) {
+    true
+  } else if control.zone is not none {
+    rival.zone is not none and is_on_top
   } else {
-    covers(control, point)
-      or not reaches(rival, point)
+    rival.zone is not none
       or radii(control, point) < radii(rival, point)
       or (radii(control, point) == radii(rival, point) and is_on_top)
   }
@@ -220,7 +231,11 @@ pub spec fn group_of(controls: [Placed], held: Placed) -> [Placed] {
 
 // The claims measure for themselves, so that a slip in the code's measures can't change them too.
 spec fn reaches(control: Placed, point: Point) -> Bool {
-  (point - control.circle.center).length() <= control.circle.radius + control.reach
+  if control.zone is some(zone) {
+    covers(control, point) or (zone.area is some(area) and is_inside(area, point))
+  } else {
+    (point - control.circle.center).length() <= control.circle.radius + control.reach
+  }
 }
 
 pub spec fn covers(control: Placed, point: Point) -> Bool {

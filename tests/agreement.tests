@@ -2,7 +2,7 @@
 import random { Rng }
 import thumbs {
   Anchor, Button, Cause, Centering, Change, Control, Controls, Direction, Hand, Insets, Kind, Pad,
-  Place, Screen, Stick, Ways,
+  Place, Screen, Stick, Ways, Zone, ZoneHint,
 }
 import vectors { Vec2, vec2 }
 import ./helpers { is_near }
@@ -29,6 +29,15 @@ const screens = [
   },
   Screen { width: 480.0, height: 200.0, pixels_per_mm: 8.0 },
   Screen { width: 400.0, height: 240.0, pixels_per_mm: 8.0 },
+  Screen { width: 400.0, height: 200.0, pixels_per_mm: 8.0, insets: Insets { top: 200.0 } },
+]
+
+const zones = [
+  Zone {},
+  Zone { right: 0.5 },
+  Zone { left: 0.5 },
+  Zone { left: 0.25, right: 0.75 },
+  Zone { left: 0.125, top: 0.5, right: 0.5, bottom: 0.75 },
 ]
 
 fn one_of<T: Copy>(edit rng: Rng, choices: [T]) -> T { choices[rng.below(choices.size)] }
@@ -72,6 +81,19 @@ fn edited(edit rng: Rng, layout: [Control]) -> List<Control> {
   controls
 }
 
+// Gives one name a zone, or takes its zone away.
+fn rezoned(edit rng: Rng, before: Map<Text, Zone>) -> Map<Text, Zone> {
+  var after = before
+  name = one_of(edit rng, names)
+  if rng.below(2) == 0 {
+    after[name] = one_of(edit rng, zones)
+  } else {
+    _ = after.swap_remove(name)
+  }
+
+  after
+}
+
 // Takes one step in both, and compares the changes that it reports.
 fn step(edit rng: Rng, edit controls: Controls, edit model: Model) {
   finger = rng.below(4)
@@ -81,21 +103,21 @@ fn step(edit rng: Rng, edit controls: Controls, edit model: Model) {
 
   // What's down throughout the step. A finger that lands twice lets go before it presses again.
   var kept = model.down(), cause = Cause.layout_changed
-  match rng.below(60) {
+  match rng.below(64) {
     0..=5 => {
       layout = edited(edit rng, model.layout)
       controls.set_layout(layout)
-      model.rearrange(layout, screen, model.hand)
+      model.rearrange(Model { ..model, layout })
     }
     6 => {
       next = one_of(edit rng, screens)
       controls.set_screen(next)
-      model.rearrange(model.layout, next, model.hand)
+      model.rearrange(Model { ..model, screen: next })
     }
     7 | 8 => {
       hand = one_of(edit rng, Hand.all)
       controls.set_hand(hand)
-      model.rearrange(model.layout, screen, hand)
+      model.rearrange(Model { ..model, hand })
     }
     9 => {
       cause = :canceled
@@ -118,6 +140,11 @@ fn step(edit rng: Rng, edit controls: Controls, edit model: Model) {
       model.let_go(finger)
       kept = model.down()
       model.touch(finger, point)
+    }
+    28..=31 => {
+      next = rezoned(edit rng, model.zones)
+      controls.set_zones(next)
+      model.rearrange(Model { ..model, zones: next })
     }
     else => {
       cause = :moved
@@ -169,6 +196,12 @@ fn compare_circles(controls: Controls, model: Model) {
   }
 }
 
+fn compare_hints(controls: Controls, model: Model) {
+  expect controls.zone_hints() == model.layout.filter_map(control => {
+    ZoneHint { control: control.name, area: try model.zone_of(control) }
+  })
+}
+
 test "the package agrees with the model through any session" (seed: u32) {
   var rng = random.new(seed)
   var model = Model {
@@ -182,5 +215,6 @@ test "the package agrees with the model through any session" (seed: u32) {
     step(edit rng, edit controls, edit model)
     compare_readings(controls, model)
     compare_circles(controls, model)
+    compare_hints(controls, model)
   }
 }

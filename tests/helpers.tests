@@ -31,6 +31,12 @@ pub fn zoned_rover(screen: Screen = real_phone) -> Controls {
   controls
 }
 
+// What a new finger gets if it lands here.
+pub fn got_at(take controls: Controls, x: F64, y: F64) -> Text? {
+  controls.touch(99, x, y)
+  controls.owned_by(99)
+}
+
 pub fn is_near(tilt: Vec2<F64>, x: F64, y: F64) -> Bool {
   tilt.x.is_near(x, 1e-9) and tilt.y.is_near(y, 1e-9)
 }

@@ -1,6 +1,6 @@
 // A slow, plain version of the package, written from README.md and NOTES.md. It shares only the
 // public types with the real one, and has to stay that way. agreement.tests compares the two.
-import thumbs { Button, Control, Direction, Hand, Screen }
+import thumbs { Button, Control, Direction, Hand, Rectangle, Screen, Zone }
 import vectors { Vec2, vec2 }
 
 // A finger that owns something. `degrees` is the way that a pad is pressed, clockwise from the
@@ -17,6 +17,7 @@ pub data Model {
   layout: List<Control>,
   screen: Screen,
   hand: Hand,
+  zones: Map<Text, Zone> = Map(),
   fingers: Map<Int, Finger> = Map(),
 }
 
@@ -46,6 +47,24 @@ fn along(low: F64, high: F64, is_low: Bool, is_high: Bool, inward: F64, radius: 
   min(max(wanted, low + radius), high - radius)
 }
 
+pub fn Model.zone_of(self, control: Control) -> Rectangle? {
+  zone = try @zones.get(control.name)
+  width = @screen.width - @screen.insets.left - @screen.insets.right
+  height = @screen.height - @screen.insets.top - @screen.insets.bottom
+  if width <= 0.0 or height <= 0.0 { return none }
+  is_flipped = @hand == :left and control.place.is_mirrored
+  Rectangle {
+    left: @screen.insets.left + width * if is_flipped { 1.0 - zone.right } else { zone.left },
+    top: @screen.insets.top + height * zone.top,
+    right: @screen.insets.left + width * if is_flipped { 1.0 - zone.left } else { zone.right },
+    bottom: @screen.insets.top + height * zone.bottom,
+  }
+}
+
+fn holds(area: Rectangle, point: Vec2<F64>) -> Bool {
+  not (point.x < area.left or point.x > area.right or point.y < area.top or point.y > area.bottom)
+}
+
 fn Model.radii(self, control: Control, point: Vec2<F64>) -> F64 {
   (point - @home(control)).length() / @radius(control)
 }
@@ -58,12 +77,17 @@ fn Model.chosen(self, among: [Control], point: Vec2<F64>) -> Control? {
   var best: Control? = none
   for control in among {
     limit = @radius(control) + control.reach * @screen.pixels_per_mm
-    if (point - @home(control)).length() > limit { continue }
+    if @zones.has(control.name) or (point - @home(control)).length() > limit { continue }
     if best is some(rival) and @radii(rival, point) < @radii(control, point) { continue }
     best = control
   }
 
-  best
+  if best is not none { return best }
+  for control in reverse among {
+    if @zone_of(control) is some(area) and holds(area, point) { return control }
+  }
+
+  none
 }
 
 pub fn Model.let_go(edit self, id: Int) { _ = @fingers.swap_remove(id) }
@@ -136,8 +160,9 @@ fn Model.is_undisturbed(self, was: Control, after: Model, now: Control) -> Bool 
     and Control { ..now, place: was.place } == was
 }
 
-pub fn Model.rearrange(edit self, layout: [Control], screen: Screen, hand: Hand) {
-  var after = Model { layout, screen, hand }
+// Takes on all of the wanted model but its fingers.
+pub fn Model.rearrange(edit self, wanted: Model) {
+  var after = Model { ..wanted, fingers: Map() }
   for id, finger in @fingers {
     was = @named(finger.name) else panic("a finger's control is in the layout")
     now = after.named(finger.name) else continue
@@ -149,6 +174,8 @@ pub fn Model.rearrange(edit self, layout: [Control], screen: Screen, hand: Hand)
       for at, button in group {
         if kept.can_roll {
           kept.can_roll = @is_undisturbed(button, after, new_group[at])
+            and @zones.get(button.name) == after.zones.get(button.name)
+            and @zone_of(button) == after.zone_of(new_group[at])
         }
       }
 

@@ -1,5 +1,5 @@
-import thumbs { Button, Control, Controls, Insets, Place, Screen }
-import ./helpers { at, center, phone, real_phone }
+import thumbs { Button, Control, Controls, Insets, Place, Screen, Zone }
+import ./helpers { at, center, left_half, phone, real_phone, right_half }
 
 const a = Button.button("a")
 const b = Button.button("b")
@@ -170,4 +170,61 @@ test "a finger that lands after the change rolls, though it shares a button with
   controls.touch(2, 420.0, 195.0)
   for finger in [1, 2] { controls.move(finger, 510.0, 195.0) }
   expect controls.owned_by(1) == "horn" and controls.owned_by(2) == "fire"
+}
+
+// A thumb is at (300, 195) and presses a, which is at (120, 195). b is at (720, 195).
+fn pressing_one_of_two_halves() -> Controls {
+  var controls = Controls(
+    [
+      thumbs.button("a", Place { anchor: :left, x: 20.0 }, group: "face"),
+      thumbs.button("b", Place { anchor: :right, x: 20.0 }, group: "face"),
+    ],
+    real_phone,
+  )
+
+  controls.set_zones(Map.of_pairs([("a", left_half), ("b", right_half)]))
+  controls.touch(1, 300.0, 195.0)
+  expect controls.take_changes() == [:pressed(a)]
+  controls
+}
+
+test "a thumb rolls into another button's zone once it's clearly nearer to that button" {
+  var controls = pressing_one_of_two_halves()
+  controls.move(1, 430.0, 195.0)
+  expect controls.take_changes().is_empty()
+  controls.move(1, 450.0, 195.0)
+  expect controls.take_changes() == [:released(a, :moved), :pressed(b)]
+}
+
+test "a change to a zone of the group ends a thumb's rolls until it lands again" {
+  var controls = pressing_one_of_two_halves()
+  match each(0..4) {
+    0 => controls.set_zones(Map.of_pairs([("a", left_half), ("b", Zone { left: 0.25 })]))
+    1 => controls.set_zones(Map.of_pairs([("a", Zone { right: 0.4 }), ("b", right_half)]))
+    2 => controls.set_zones(Map.of_pairs([("a", left_half)]))
+    else => controls.set_screen(Screen { ..real_phone, insets: Insets { top: 8.0, bottom: 8.0 } })
+  }
+
+  controls.move(1, 720.0, 195.0)
+  expect controls.take_changes().is_empty() and controls.is_down(a)
+  controls.lift(1)
+  controls.touch(1, 120.0, 195.0)
+  controls.move(1, 720.0, 195.0)
+  expect controls.owned_by(1) == "b"
+}
+
+test "a zone that appears under a still thumb doesn't fire its button" {
+  var controls = Controls([horn_control, fire_control], real_phone)
+  controls.touch(1, 420.0, 195.0)
+  controls.move(1, 800.0, 195.0)
+  controls.set_zones(Map.of_pairs([("fire", right_half)]))
+  controls.move(1, 801.0, 195.0)
+  expect controls.take_changes() == [:pressed(horn)]
+}
+
+test "setting a group's zones just as they were doesn't affect rolls" {
+  var controls = pressing_one_of_two_halves()
+  controls.set_zones(Map.of_pairs([("b", right_half), ("pause", Zone {}), ("a", left_half)]))
+  controls.move(1, 450.0, 195.0)
+  expect controls.owned_by(1) == "b"
 }

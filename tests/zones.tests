@@ -1,5 +1,7 @@
 import thumbs { BadZone, Control, Controls, Hand, Insets, Place, Rectangle, Screen, Zone, ZoneHint }
-import ./helpers { is_near, left_half, lower_left, real_phone, right_half, rover, zoned_rover }
+import ./helpers {
+  center, got_at, is_near, left_half, lower_left, real_phone, right_half, rover, zoned_rover,
+}
 
 const notched = Screen { ..real_phone, insets: Insets { left: 60.0 } }
 
@@ -100,6 +102,80 @@ test "an inset that moves a zone and not its control doesn't stop the stick" {
   expect is_near(controls.tilt("drive"), 0.0, 1.0)
   controls.move(1, 144.0, 342.0)
   expect is_near(controls.tilt("drive"), 0.0, -1.0)
+}
+
+test "a thumb gets the stick anywhere in its zone, edges included, and it reads zero" {
+  var controls = zoned_rover()
+  (x, y) = each((0.0, 0.0), (420.0, 195.0), (420.0, 390.0))
+  controls.touch(1, x, y)
+  expect controls.owned_by(1) == "drive" and is_near(controls.tilt("drive"), 0.0, 0.0)
+}
+
+test "a thumb keeps its stick outside the zone, and a second finger in the zone gets nothing" {
+  var controls = zoned_rover()
+  expect got_at(controls, 421.0, 195.0) is none
+  controls.touch(1, 410.0, 100.0)
+  controls.move(1, 482.0, 100.0)
+  expect is_near(controls.tilt("drive"), 1.0, 0.0)
+  expect got_at(controls, 300.0, 100.0) is none
+}
+
+test "a zone replaces the reach, but the face still counts" {
+  upright = Screen { ..real_phone, width: 390.0, height: 840.0 }
+  controls = zoned_rover(upright)
+  expect got_at(controls, 190.0, 20.0) == "drive"
+  expect got_at(controls, 250.0, 600.0) is none
+  expect got_at(Controls(rover, upright), 250.0, 600.0) == "drive"
+  expect got_at(controls, 210.0, 700.0) == "drive"
+  expect got_at(controls, 190.0, 774.0) == "horn"
+}
+
+test "a zone keeps clear of a notch, for either hand" {
+  var controls = zoned_rover(notched)
+  expect got_at(controls, each(60.0, 450.0), 10.0) == "drive"
+  expect got_at(controls, each(59.0, 451.0), 10.0) is none
+  controls.set_hand(:left)
+  expect got_at(controls, 450.0, 10.0) == "drive" and got_at(controls, 449.0, 10.0) is none
+}
+
+test "a reach comes before a zone, and the latest of two zones wins" {
+  jump = thumbs.button("jump", Place { anchor: :top_right, x: 10.0, y: 10.0 })
+  var controls = Controls(rover + [jump], real_phone)
+  controls.set_zones(Map.of_pairs([("jump", right_half), ("drive", left_half)]))
+  (x, y, name) = each(
+    (500.0, 100.0, "jump"),
+    (420.0, 100.0, "jump"),
+    (666.0, 260.0, "jump"),
+    (666.0, 264.0, "horn"),
+    (419.0, 100.0, "drive"),
+  )
+
+  controls.touch(1, x, y)
+  expect controls.owned_by(1) == name and controls.is_down(:button(name)) == (name != "drive")
+}
+
+test "a finger whose choice is a taken stick doesn't get the zone under it" {
+  var controls = Controls(rover.reversed(), real_phone)
+  controls.set_zones(Map.of_pairs([("horn", Zone {}), ("drive", left_half)]))
+  controls.touch(1, 10.0, 10.0)
+  expect got_at(controls, 20.0, 20.0) is none and got_at(controls, 500.0, 20.0) == "horn"
+}
+
+test "with no usable glass, a zone holds nothing and the reach doesn't come back" {
+  insets = each(Insets { left: 420.0, right: 420.0 }, Insets { left: 500.0, right: 500.0 })
+  var controls = Controls([thumbs.stick("drive", center)], Screen { ..real_phone, insets })
+  controls.set_zones(Map.of_pairs([("drive", Zone {})]))
+  expect got_at(controls, 420.0, 100.0) is none and got_at(controls, 420.0, 195.0) == "drive"
+}
+
+test "a pad or a fixed stick acts at once, however far away in its zone the finger lands" {
+  layout = [thumbs.stick("drive", center, centering: :fixed), thumbs.pad("pan", center)]
+  var controls = Controls(layout, real_phone)
+  controls.set_zones(Map.of_pairs([("drive", left_half), ("pan", right_half)]))
+  controls.touch(1, 0.0, 195.0)
+  controls.touch(2, 840.0, 195.0)
+  expect is_near(controls.tilt("drive"), -1.0, 0.0)
+  expect controls.take_changes() == [:pressed(:pad("pan", :right))]
 }
 
 test "a program that takes a control apart field by field still compiles" {

@@ -38,6 +38,7 @@ pub proof fn equal_groups_roll_alike(
 spec fn measures_alike(a: Placed, b: Placed, point: Point) -> Bool {
   covers(a, point) == covers(b, point)
     and reaches(a, point) == reaches(b, point)
+    and (a.zone is none) == (b.zone is none)
     and identical(radii(a, point), radii(b, point))
 }
 
