@@ -3,8 +3,8 @@
 pub module
 
 import vectors { Vec2, vec2 }
-import ./src/geometry { Coordinate, Point, is_possible, is_zero }
-import ./src/grip { Grip, covers, group_of, is_aimed_at, rolls_by_the_rule, target }
+import ./src/geometry { Coordinate, Point, is_inside, is_possible, is_zero }
+import ./src/grip { Grip, covers, group_of, is_aimed_at, is_on_face, rolls_by_the_rule, target }
 import ./src/layout { Placed, has_unique_names, place_on }
 import ./src/pad as pads
 import ./src/presses { Presses }
@@ -24,6 +24,7 @@ pub type Place = layout.Place
 pub type Kind = layout.Kind
 pub type Control = layout.Control
 pub type Zone = layout.Zone
+pub type Rest = layout.Rest
 pub type Stick = sticks.Stick
 pub type Centering = sticks.Centering
 pub type DeadZone = sticks.DeadZone
@@ -52,6 +53,15 @@ pub data BadZone { name: Text }
 BadZone is Shown {
   fn text(self) -> Text {
     "the zone of {@name} needs edges from 0 to 1, and a positive width and height"
+  }
+}
+
+// The rest at this index has no positive width and height.
+pub data BadRest { index: Int }
+
+BadRest is Shown {
+  fn text(self) -> Text {
+    "the rest at index {@index} needs a positive width and height"
   }
 }
 
@@ -106,11 +116,13 @@ pub fn button(
 pub type Controls {
   controls: List<Control>,
   zones: Map<Text, Zone> = Map(),
+  rests: List<Rest> = [],
   pub readonly screen: Screen,
   pub readonly hand: Hand,
   placed: List<Placed>,
-  // A finger that owns nothing isn't kept.
+  // A finger that owns nothing has no grip.
   grips: Map<Int, Grip> = Map(),
+  resting: Set<Int> = Set(),
   presses: Presses = Presses(),
 }
   // A button is down exactly while some finger holds it.
@@ -119,7 +131,7 @@ pub type Controls {
   claim every i, control in @controls {
     @placed[i].name == control.name and identical(@placed[i].kind, control.kind)
   }
-  claim are_valid(@zones)
+  claim are_valid(@zones) and have_sizes(@rests)
   // Each control lies where today's screen and hand put it, with today's zone.
   claim every i, control in @controls {
     identical(@placed[i], place_on(@screen, @hand, control, @zones.get(control.name)))
@@ -128,9 +140,15 @@ pub type Controls {
   // A finger never works a control by an earlier layout's size or settings.
   claim every _, held in @grips { held.fits(@placed) }
   claim only_buttons_are_shared(@grips)
+  // A resting finger owns nothing, and rests until its own touch ends.
+  claim every finger in @resting { not @grips.has(finger) }
+  claim every pub method except [touch, lift, cancel, cancel_all] {
+    identical(@resting, old @resting)
+  }
   // Whatever is set lasts until it's set again.
   claim every pub method except [set_layout] { identical(@controls, old @controls) }
   claim every pub method except [set_zones] { identical(@zones, old @zones) }
+  claim every pub method except [set_rests] { identical(@rests, old @rests) }
   claim every pub method except [set_screen] { identical(@screen, old @screen) }
   claim every pub method except [set_hand] { @hand == old @hand }
   // A finger keeps its stick until its own touch ends, or the layout has no such stick.
@@ -160,7 +178,9 @@ pub fn Controls.new(controls: [Control], screen: Screen, hand: Hand = :right) ->
   }
 
   claim if succeeds { result.grips.is_empty() and result.history().is_empty() }
-  claim if succeeds { result.zones.is_empty() }
+  claim if succeeds {
+    result.zones.is_empty() and result.rests.is_empty() and result.resting.is_empty()
+  }
 
   check_names(controls)
   placed = controls.map(control => place_on(screen, hand, control))
@@ -208,6 +228,20 @@ pub fn Controls.set_zones(edit self, zones: Map<Text, Zone>) fails BadZone {
   @rearrange(@controls, zones, @screen, @hand)
 }
 
+// Replaces all the rests. They only matter to a finger as it lands, so this changes nothing for one
+// that's down.
+pub fn Controls.set_rests(edit self, rests: [Rest]) fails BadRest {
+  claim succeeds == have_sizes(rests)
+  claim if succeeds { identical(@rests, rests) } else { identical(self, old self) }
+  claim identical(@grips, old @grips) and identical(@presses, old @presses)
+
+  for index, rest in rests {
+    if not (rest.width > 0.0 and rest.height > 0.0) { fail BadRest { index } }
+  }
+
+  @rests = rests
+}
+
 fn Controls.rearrange(
   edit self,
   controls: [Control],
@@ -235,11 +269,16 @@ pub fn Controls.touch(edit self, finger: Int, x: F64, y: F64) fails BadPosition 
   claim if fails { identical(self, old self) }
   claim @leaves_others_alone(old self, finger)
 
-  // The finger gets the control that it was aimed at, unless that's another finger's stick or pad.
+  claim if succeeds { @is_resting(finger) == @is_a_resting_spot(vec2(x, y)) }
+
+  // Unless it rests, the finger gets the control that it was aimed at, if that isn't another
+  // finger's stick or pad.
   claim every at, control in @placed {
     if succeeds {
       (@owned_by(finger) == control.name)
-        == (is_aimed_at(@placed, at, vec2(x, y)) and (old self).is_open_to(finger, control))
+        == (not @is_resting(finger)
+          and is_aimed_at(@placed, at, vec2(x, y))
+          and (old self).is_open_to(finger, control))
     }
   }
 
@@ -275,6 +314,11 @@ pub fn Controls.touch(edit self, finger: Int, x: F64, y: F64) fails BadPosition 
 
   point = checked_point(x, y)
   @cancel(finger)
+  if @is_on_rest(point) and not @placed.any(control => is_on_face(control, point)) {
+    @resting.add(finger)
+    return
+  }
+
   control = target(@placed, point) else return
 
   // Only a button can be shared. The finger doesn't get the next nearest control in its place,
@@ -288,6 +332,10 @@ pub fn Controls.touch(edit self, finger: Int, x: F64, y: F64) fails BadPosition 
 
   @grips[finger] = Grip(control, point)
   @presses.settle(held_buttons(@grips), :lifted)
+}
+
+fn Controls.is_on_rest(self, point: Point) -> Bool {
+  @rests.any(rest => rest.area_on(@screen, @hand).contains(point))
 }
 
 // A finger moves. One that owns nothing is ignored, so it's safe to pass on a hovering mouse.
@@ -334,6 +382,7 @@ pub fn Controls.move(edit self, finger: Int, x: F64, y: F64) fails BadPosition {
 
 pub fn Controls.lift(edit self, finger: Int) {
   claim @owned_by(finger) is none and @leaves_others_alone(old self, finger)
+  claim not @is_resting(finger)
   claim @reports(old self, :lifted)
 
   @let_go(finger, :lifted)
@@ -342,6 +391,7 @@ pub fn Controls.lift(edit self, finger: Int) {
 // The system took the touch away, as it does for one of its own gestures.
 pub fn Controls.cancel(edit self, finger: Int) {
   claim @owned_by(finger) is none and @leaves_others_alone(old self, finger)
+  claim not @is_resting(finger)
   claim @reports(old self, :canceled)
 
   @let_go(finger, :canceled)
@@ -349,15 +399,17 @@ pub fn Controls.cancel(edit self, finger: Int) {
 
 // Call this when the app loses the focus, since it may never hear that the fingers lifted.
 pub fn Controls.cancel_all(edit self) {
-  claim every finger: Int { @owned_by(finger) is none }
+  claim every finger: Int { @owned_by(finger) is none and not @is_resting(finger) }
   claim @reports(old self, :canceled)
 
   @grips.clear()
+  @resting.clear()
   @presses.settle([], :canceled)
 }
 
 fn Controls.let_go(edit self, finger: Int, cause: Cause) {
   _ = @grips.swap_remove(finger)
+  _ = @resting.swap_remove(finger)
   @presses.settle(held_buttons(@grips), cause)
 }
 
@@ -390,8 +442,11 @@ pub fn Controls.tilt(self, name: Str) -> Vec2<F64> {
 }
 
 // Returns the name of the control that a finger owns. If there's none, the app is free to use that
-// finger for something else.
+// finger for something else, unless it's resting.
 pub fn Controls.owned_by(self, finger: Int) -> Str? { (try @grips.get(finger)).control.name }
+
+// Whether a finger landed on a rest, and on no control's face. That lasts until its touch ends.
+pub fn Controls.is_resting(self, finger: Int) -> Bool { @resting.has(finger) }
 
 // Returns what to draw, from back to front, with the controls in the layout's order.
 pub fn Controls.shapes(self) -> List<Shape> {
@@ -404,6 +459,11 @@ pub fn Controls.zone_hints(self) -> List<ZoneHint> {
     control: control.name,
     area: try (try control.zone).area,
   })
+}
+
+// Returns where the rests lie, in the order that they were given.
+pub fn Controls.rest_hints(self) -> List<Rectangle> {
+  @rests.map(rest => rest.area_on(@screen, @hand))
 }
 
 fn Controls.grip_on(self, name: Str) -> read Grip? {
@@ -475,6 +535,11 @@ spec fn Controls.has_stick(self, name: Str) -> Bool {
   any control in @controls { control.name == name and control.kind is :stick(_) }
 }
 
+internal spec fn Controls.is_a_resting_spot(self, point: Point) -> Bool {
+  (any rest in @rests { is_inside(rest.area_on(@screen, @hand), point) })
+    and every control in @placed { not covers(control, point) }
+}
+
 spec fn Controls.is_open_to(self, finger: Int, control: Placed) -> Bool {
   control.kind is :button(_)
     or every other: Int { other == finger or @owned_by(other) != control.name }
@@ -499,10 +564,13 @@ spec fn Controls.keeps_sticks_stopped(self, before: Controls) -> Bool {
   }
 }
 
-// Whether the layout is the same, and every other finger has the same grip on the same control.
+// Whether the layout is the same, and every other finger has the same grip on the same control,
+// and rests just if it did.
 spec fn Controls.leaves_others_alone(self, before: Controls, finger: Int) -> Bool {
   identical(@controls, before.controls) and every other: Int {
-    other == finger or identical(@grips.get(other), before.grips.get(other))
+    other == finger
+      or (identical(@grips.get(other), before.grips.get(other))
+        and @is_resting(other) == before.is_resting(other))
   }
 }
 
@@ -607,6 +675,10 @@ spec fn are_valid(zones: Map<Text, Zone>) -> Bool {
   every _, zone in zones {
     0.0 <= zone.left < zone.right <= 1.0 and 0.0 <= zone.top < zone.bottom <= 1.0
   }
+}
+
+spec fn have_sizes(rests: [Rest]) -> Bool {
+  every rest in rests { rest.width > 0.0 and rest.height > 0.0 }
 }
 
 spec fn is_held(grips: Map<Int, Grip>, pressable: Button) -> Bool {

@@ -53,7 +53,7 @@ fn radii_away(control: Placed, point: Point) -> F64 {
   control.circle.distance_from_center(point) / control.circle.radius
 }
 
-fn is_on_face(control: Placed, point: Point) -> Bool {
+pub fn is_on_face(control: Placed, point: Point) -> Bool {
   control.circle.distance_from_center(point) <= control.circle.radius
 }
 

@@ -39,13 +39,13 @@ pub table Anchor | horizontal: Alignment | vertical: Alignment {
   bottom_right   | :end                  | :end
 }
 
-// Where a control's center is. x and y are measured inward from the anchor's edges. On an axis
+// Where a center is. x and y are measured inward from the anchor's edges. On an axis
 // where the anchor is in the middle, they're measured rightward or downward from there.
 pub data Place {
   anchor: Anchor,
   x: Millimeters = 0.0,
   y: Millimeters = 0.0,
-  // If this is false, the control is in the same place for either hand.
+  // If this is false, it's in the same place for either hand.
   is_mirrored: Bool = true,
 }
 
@@ -69,6 +69,9 @@ pub data Zone { left: F64 = 0.0, top: F64 = 0.0, right: F64 = 1.0, bottom: F64 =
 pub fn Zone.is_valid(self) -> Bool {
   0.0 <= @left < @right <= 1.0 and 0.0 <= @top < @bottom <= 1.0
 }
+
+// A rectangle for the heel of a hand, whose width and height are in millimeters.
+pub data Rest { place: Place, width: F64, height: F64 }
 
 // A control as it lies on one screen, for one hand. Its lengths are in pixels.
 pub data Placed { name: Text, kind: Kind, circle: Circle, reach: F64, zone: PlacedZone? }
@@ -106,6 +109,16 @@ pub fn place_on(screen: Screen, hand: Hand, control: Control, zone: Zone? = none
   }
 }
 
+// Unlike a control, a rest is never moved in from an edge.
+pub fn Rest.area_on(self, screen: Screen, hand: Hand) -> Rectangle {
+  scale = screen.pixels_per_mm
+  unmirrored = screen.across().anchored(@place.anchor.horizontal, @place.x * scale)
+  x = if @place.is_flipped_for(hand) { screen.across().mirrored(unmirrored) } else { unmirrored }
+  y = screen.down().anchored(@place.anchor.vertical, @place.y * scale)
+  half = vec2(@width, @height) / 2.0 * scale
+  Rectangle { left: x - half.x, top: y - half.y, right: x + half.x, bottom: y + half.y }
+}
+
 fn Place.is_flipped_for(self, hand: Hand) -> Bool { hand == :left and @is_mirrored }
 
 fn Zone.area_on(self, screen: Screen, is_flipped: Bool) -> Rectangle? {
@@ -134,19 +147,22 @@ fn Span.at(self, share: F64) -> F64 {
   if share == 1.0 { @end } else { @start + (@end - @start) * share }
 }
 
+fn Span.middle(self) -> F64 { (@start + @end) / 2.0 }
+
+fn Span.anchored(self, alignment: Alignment, offset: F64) -> F64 {
+  match alignment {
+    :start => @start + offset
+    :middle => @middle() + offset
+    :end => @end - offset
+  }
+}
+
 // A control that would hang over an edge is moved in, and not shrunk, since thumbs stay the same
 // size. One that's too large to fit is centered.
 fn Span.position(self, alignment: Alignment, offset: F64, radius: F64) -> F64 {
-  middle = (@start + @end) / 2.0
-  wanted = match alignment {
-    :start => @start + offset
-    :middle => middle + offset
-    :end => @end - offset
-  }
-
   lowest = @start + radius
   highest = @end - radius
-  if lowest <= highest { wanted.clamp(lowest, highest) } else { middle }
+  if lowest <= highest { @anchored(alignment, offset).clamp(lowest, highest) } else { @middle() }
 }
 
 // The mirror is in the middle of the usable glass, since a notch doesn't change sides.

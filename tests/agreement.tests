@@ -2,7 +2,7 @@
 import random { Rng }
 import thumbs {
   Anchor, Button, Cause, Centering, Change, Control, Controls, Direction, Hand, Insets, Kind, Pad,
-  Place, Screen, Stick, Ways, Zone, ZoneHint,
+  Place, Rest, Screen, Stick, Ways, Zone, ZoneHint,
 }
 import vectors { Vec2, vec2 }
 import ./helpers { is_near }
@@ -42,6 +42,24 @@ const zones = [
 
 fn one_of<T: Copy>(edit rng: Rng, choices: [T]) -> T { choices[rng.below(choices.size)] }
 
+fn any_place(edit rng: Rng) -> Place {
+  Place {
+    anchor: one_of(edit rng, Anchor.all),
+    x: one_of(edit rng, [-5.0, 0.0, 10.0, 15.0]),
+    y: one_of(edit rng, [-5.0, 0.0, 10.0]),
+    is_mirrored: rng.below(4) != 0,
+  }
+}
+
+fn any_rest(edit rng: Rng) -> Rest {
+  sizes = [5.0, 10.0, 30.0]
+  Rest {
+    place: any_place(edit rng),
+    width: one_of(edit rng, sizes),
+    height: one_of(edit rng, sizes),
+  }
+}
+
 fn any_control(edit rng: Rng, name: Str) -> Control {
   dead_zone = one_of(edit rng, [0.0, 0.25, 0.5])
   kind: Kind = match rng.below(8) {
@@ -52,13 +70,7 @@ fn any_control(edit rng: Rng, name: Str) -> Control {
     else => :button("face")
   }
 
-  place = Place {
-    anchor: one_of(edit rng, Anchor.all),
-    x: one_of(edit rng, [-5.0, 0.0, 10.0, 15.0]),
-    y: one_of(edit rng, [-5.0, 0.0, 10.0]),
-    is_mirrored: rng.below(4) != 0,
-  }
-
+  place = any_place(edit rng)
   diameter = one_of(edit rng, [5.0, 10.0, 10.0, 20.0])
   Control { name, kind, place, diameter, reach: one_of(edit rng, [0.0, 5.0, 15.0]) }
 }
@@ -103,7 +115,7 @@ fn step(edit rng: Rng, edit controls: Controls, edit model: Model) {
 
   // What's down throughout the step. A finger that lands twice lets go before it presses again.
   var kept = model.down(), cause = Cause.layout_changed
-  match rng.below(64) {
+  match rng.below(66) {
     0..=5 => {
       layout = edited(edit rng, model.layout)
       controls.set_layout(layout)
@@ -123,6 +135,7 @@ fn step(edit rng: Rng, edit controls: Controls, edit model: Model) {
       cause = :canceled
       controls.cancel_all()
       model.fingers.clear()
+      model.resting.clear()
     }
     10 => {
       cause = :canceled
@@ -146,6 +159,11 @@ fn step(edit rng: Rng, edit controls: Controls, edit model: Model) {
       controls.set_zones(next)
       model.rearrange(Model { ..model, zones: next })
     }
+    32 | 33 => {
+      rests = List.filled_by(rng.below(4), _ => any_rest(edit rng))
+      controls.set_rests(rests)
+      model.rearrange(Model { ..model, rests })
+    }
     else => {
       cause = :moved
       controls.move(finger, point.x, point.y)
@@ -166,6 +184,7 @@ fn compare_readings(controls: Controls, model: Model) {
   expect controls.screen == model.screen and controls.hand == model.hand
   for finger in 0..4 {
     expect controls.owned_by(finger) == model.fingers.get(finger)?.name
+    expect controls.is_resting(finger) == model.resting.has(finger)
   }
 
   down = model.down()
@@ -197,6 +216,7 @@ fn compare_circles(controls: Controls, model: Model) {
 }
 
 fn compare_hints(controls: Controls, model: Model) {
+  expect controls.rest_hints() == model.rests.map(rest => model.area_of(rest))
   expect controls.zone_hints() == model.layout.filter_map(control => {
     ZoneHint { control: control.name, area: try model.zone_of(control) }
   })

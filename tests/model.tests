@@ -1,6 +1,6 @@
 // A slow, plain version of the package, written from README.md and NOTES.md. It shares only the
 // public types with the real one, and has to stay that way. agreement.tests compares the two.
-import thumbs { Button, Control, Direction, Hand, Rectangle, Screen, Zone }
+import thumbs { Button, Control, Direction, Hand, Rectangle, Rest, Screen, Zone }
 import vectors { Vec2, vec2 }
 
 // A finger that owns something. `degrees` is the way that a pad is pressed, clockwise from the
@@ -18,7 +18,9 @@ pub data Model {
   screen: Screen,
   hand: Hand,
   zones: Map<Text, Zone> = Map(),
+  rests: List<Rest> = [],
   fingers: Map<Int, Finger> = Map(),
+  resting: List<Int> = [],
 }
 
 fn Model.named(self, name: Str) -> Control? { @layout.first_where(control => control.name == name) }
@@ -61,6 +63,22 @@ pub fn Model.zone_of(self, control: Control) -> Rectangle? {
   }
 }
 
+pub fn Model.area_of(self, rest: Rest) -> Rectangle {
+  Screen { width, height, pixels_per_mm, insets } = @screen
+  anchor = rest.place.anchor.name
+  inward = vec2(rest.place.x, rest.place.y) * pixels_per_mm
+  var x = (insets.left + width - insets.right) / 2.0 + inward.x
+  var y = (insets.top + height - insets.bottom) / 2.0 + inward.y
+  if anchor.contains("left") { x = insets.left + inward.x }
+  if anchor.contains("right") { x = width - insets.right - inward.x }
+  if anchor.contains("top") { y = insets.top + inward.y }
+  if anchor.contains("bottom") { y = height - insets.bottom - inward.y }
+  if @hand == :left and rest.place.is_mirrored { x = width - insets.right - (x - insets.left) }
+  size = vec2(rest.width, rest.height) * pixels_per_mm
+  corner = vec2(x, y) - size / 2.0
+  Rectangle { left: corner.x, top: corner.y, right: corner.x + size.x, bottom: corner.y + size.y }
+}
+
 fn holds(area: Rectangle, point: Vec2<F64>) -> Bool {
   not (point.x < area.left or point.x > area.right or point.y < area.top or point.y > area.bottom)
 }
@@ -90,10 +108,19 @@ fn Model.chosen(self, among: [Control], point: Vec2<F64>) -> Control? {
   none
 }
 
-pub fn Model.let_go(edit self, id: Int) { _ = @fingers.swap_remove(id) }
+pub fn Model.let_go(edit self, id: Int) {
+  _ = @fingers.swap_remove(id)
+  @resting.retain(other => other != id)
+}
 
 pub fn Model.touch(edit self, id: Int, point: Vec2<F64>) {
   @let_go(id)
+  is_on_a_face = @layout.any(control => (point - @home(control)).length() <= @radius(control))
+  if not is_on_a_face and @rests.any(rest => holds(@area_of(rest), point)) {
+    @resting.push(id)
+    return
+  }
+
   control = @chosen(@layout, point) else return
   if control.kind is not :button(_) and @finger_on(control.name) is not none { return }
   floats = control.kind is :stick(stick) and stick.centering != :fixed
@@ -162,7 +189,7 @@ fn Model.is_undisturbed(self, was: Control, after: Model, now: Control) -> Bool 
 
 // Takes on all of the wanted model but its fingers.
 pub fn Model.rearrange(edit self, wanted: Model) {
-  var after = Model { ..wanted, fingers: Map() }
+  var after = Model { ..wanted, fingers: Map(), resting: @resting }
   for id, finger in @fingers {
     was = @named(finger.name) else panic("a finger's control is in the layout")
     now = after.named(finger.name) else continue
