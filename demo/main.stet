@@ -3,7 +3,7 @@
 //
 // To start an app from this, pass your platform's events to `handle`, and call `drive` and draw
 // `controls.shapes()` on each frame.
-import thumbs { Controls, Hand, Place, Screen }
+import thumbs { Controls, Hand, Place, Rest, Screen, Zone }
 import ./picture { Frame, film_strip }
 
 const phone = Screen { width: 840.0, height: 390.0, pixels_per_mm: 6.0 }
@@ -15,6 +15,10 @@ const layout = [
   thumbs.button("lamp", Place { anchor: :bottom_right, x: 14.0, y: 17.0 }, group: "actions"),
 ]
 
+// The stick answers anywhere in the left half, apart from the corner where the hand lies.
+const zones: Map<Text, Zone> = Map.of_pairs([("drive", Zone { right: 0.5 })])
+const rests = [Rest { place: Place { anchor: :bottom_left }, width: 40.0, height: 40.0 }]
+
 type Event =
   | down(finger: Int, x: F64, y: F64)
   | move(finger: Int, x: F64, y: F64)
@@ -23,7 +27,8 @@ type Event =
   | chose_hand(Hand)
 
 const recording: List<(Text, Event)> = [
-  ("A thumb lands near the stick", :down(1, 210.0, 250.0)),
+  ("A heel rests in the corner", :down(0, 30.0, 365.0)),
+  ("A thumb lands in the zone", :down(1, 210.0, 250.0)),
   ("It pushes forward", :move(1, 210.0, 205.0)),
   ("It overshoots to the right", :move(1, 400.0, 150.0)),
   ("The other thumb lands", :down(2, 660.0, 330.0)),
@@ -62,10 +67,18 @@ fn drive(edit controls: Controls) -> List<Text> {
 
 fn play() -> List<Frame> {
   var controls = Controls(layout, phone), frames = List<Frame>()
+  controls.set_zones(zones)
+  controls.set_rests(rests)
   for (caption, event) in recording {
     handle(edit controls, event)
     commands = drive(edit controls).join(", ")
-    frames.push(Frame { caption, commands, shapes: controls.shapes() })
+    frames.push(Frame {
+      caption,
+      commands,
+      zones: controls.zone_hints(),
+      rests: controls.rest_hints(),
+      shapes: controls.shapes(),
+    })
   }
 
   frames

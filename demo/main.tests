@@ -1,6 +1,7 @@
 test "the rover gets these commands" {
   expect play().map(frame => frame.commands) == [
     "speed 0.00, turn 0.00",
+    "speed 0.00, turn 0.00",
     "speed 0.58, turn 0.00",
     "speed 0.47, turn 0.88",
     "speed 0.47, turn 0.88, horn on",
@@ -17,4 +18,12 @@ test "the picture has every shape of every step" {
   expect svg.count("<circle ") == 5 * recording.size
     and svg.count("<polygon ") == 4 * recording.size
   expect svg.contains(`<circle cx="210" cy="250" r="72" fill="#ffb020"`)
+}
+
+test "each picture has the zone and the rest, which change sides with the hand for the last two" {
+  svg = film_strip(play(), phone).text()
+  expect svg.count(`<rect x="0" y="0" width="420" height="390"`) == recording.size - 2
+  expect svg.count(`<rect x="0" y="270" width="120" height="120"`) == recording.size - 2
+  expect svg.count(`<rect x="420" y="0" width="420" height="390"`) == 2
+  expect svg.count(`<rect x="720" y="270" width="120" height="120"`) == 2
 }

@@ -1,8 +1,14 @@
-// Draws the package's shapes as SVG.
+// Draws the package's shapes, zones and rests as SVG.
 import markup
-import thumbs { Screen, Shape }
+import thumbs { Rectangle, Screen, Shape, ZoneHint }
 
-pub data Frame { caption: Text, commands: Text, shapes: List<Shape> }
+pub data Frame {
+  caption: Text,
+  commands: Text,
+  zones: List<ZoneHint>,
+  rests: List<Rectangle>,
+  shapes: List<Shape>,
+}
 
 const columns = 3
 const margin = 30.0
@@ -17,7 +23,9 @@ pub fn film_strip(frames: [Frame], screen: Screen) -> Html {
     top = margin + F64(at / columns) * cell_height
     cells.push("""
       <g transform="translate({left} {top})">
-        <rect width="{screen.width}" height="{screen.height}" rx="24" fill="#17212b"/>
+        <rect width="{screen.width}" height="{screen.height}" fill="#17212b"/>
+        {frame.zones.map(zone => hint(zone.area, screen, "#27496d"))}
+        {frame.rests.map(rest => hint(rest, screen, "#6b4a5a"))}
         {frame.shapes.map(shape => drawn(shape))}
         <text y="{screen.height + 40.0}" font-weight="bold">{at + 1}. {frame.caption}</text>
         <text y="{screen.height + 78.0}">{frame.commands}</text>
@@ -32,6 +40,17 @@ pub fn film_strip(frames: [Frame], screen: Screen) -> Html {
     <rect width="{width}" height="{height}" fill="white"/>
     {cells}
     </svg>
+    """
+}
+
+// A rest may hang over the screen's edge, so only the part that's on the screen is drawn.
+fn hint(area: Rectangle, screen: Screen, color: Str) -> Html {
+  left = area.left.clamp(0.0, screen.width)
+  top = area.top.clamp(0.0, screen.height)
+  width = area.right.clamp(0.0, screen.width) - left
+  height = area.bottom.clamp(0.0, screen.height) - top
+  """
+    <rect x="{left}" y="{top}" width="{width}" height="{height}" fill="{color}"/>
     """
 }
 
