@@ -73,8 +73,9 @@ pub fn Zone.is_valid(self) -> Bool {
 // A rectangle for the heel of a hand, whose width and height are in millimeters.
 pub data Rest { place: Place, width: F64, height: F64 }
 
-// A control as it lies on one screen, for one hand. Its lengths are in pixels.
-pub data Placed { name: Text, kind: Kind, circle: Circle, reach: F64, zone: PlacedZone? }
+// A control as it lies on one screen, for one hand. Its lengths are in pixels. The box keeps this
+// small, since each move of a thumb on a button copies its group.
+pub data Placed { name: Text, kind: Kind, circle: Circle, reach: F64, zone: Box<PlacedZone>? }
 
 // `area` is none if the insets leave no glass. The shares are kept so that a change shows even
 // then.
@@ -105,7 +106,10 @@ pub fn place_on(screen: Screen, hand: Hand, control: Control, zone: Zone? = none
     kind,
     circle: Circle { center, radius },
     reach: reach * scale,
-    zone: zone.map(shares => PlacedZone { shares, area: shares.area_on(screen, is_flipped) }),
+    zone: zone.map(shares => Box.of(PlacedZone {
+      shares,
+      area: shares.area_on(screen, is_flipped),
+    })),
   }
 }
 
