@@ -1,7 +1,10 @@
 // The laws that span several calls, or that are stated in a caller's terms. Nothing imports this.
+import vectors { vec2 }
 import ./src/layout { place_on }
 import ./src/presses { ends_pressed, takes_turns }
-import ./thumbs { Button, Control, Controls, Hand, Screen }
+import ./thumbs {
+  Button, Control, Controls, Hand, Rest, Screen, Zone, what_is_held_alike_reads_alike,
+}
 
 // In all the changes that a caller has taken or has yet to take, each button's presses and releases
 // alternate, starting with a press. The last is a press only if the button is down.
@@ -78,13 +81,20 @@ pub fn a_finger_doesnt_roll_without_moving(
   landed_on
 }
 
-pub type Rearrangement = layout(List<Control>) | screen(Screen) | hand(Hand)
+pub type Rearrangement =
+  | layout(List<Control>)
+  | screen(Screen)
+  | hand(Hand)
+  | zones(Map<Text, Zone>)
+  | rests(List<Rest>)
 
 fn rearrange(edit controls: Controls, rearrangement: Rearrangement) {
   match rearrangement {
     :layout(layout) => controls.set_layout(layout)
     :screen(screen) => controls.set_screen(screen)
     :hand(hand) => controls.set_hand(hand)
+    :zones(zones) => controls.set_zones(zones)
+    :rests(rests) => controls.set_rests(rests)
   }
 }
 
@@ -120,6 +130,17 @@ pub fn an_unchanged_control_isnt_disturbed(
   }
 
   rearrange(edit controls, rearrangement)
+  prove every at in (old controls).history().size..controls.history().size {
+    controls.history()[at] is :released(button, :layout_changed)
+      and (old controls).is_down(button)
+      and not controls.is_down(button)
+  }
+
+  prove if controls.has_unchanged(old controls, control) {
+    controls.holds_alike(old controls, control.name)
+  }
+
+  proof what_is_held_alike_reads_alike(controls, old controls, control.name)
 }
 
 spec fn is_part_of(button: Button, control: Control) -> Bool {
@@ -164,4 +185,84 @@ pub proof fn the_left_hand_gets_the_mirror_image(screen: Screen, control: Contro
 
   claim left.circle.center.y == right.circle.center.y and left.circle.radius == right.circle.radius
   claim left.kind == right.kind and left.reach == right.reach
+}
+
+// A heel that lands on a rest, and on no face, presses and steers nothing as it lands or moves.
+// Controls claims that it then owns nothing until its touch ends.
+pub fn a_heel_starts_nothing(edit controls: Controls, heel: Int, x: F64, y: F64, to: (F64, F64)) {
+  require controls.owned_by(heel) is none
+
+  spec rests = (old controls).is_a_resting_spot(vec2(x, y))
+
+  claim if succeeds and rests { controls.is_resting(heel) }
+  claim if rests {
+    every finger: Int { controls.owned_by(finger) == (old controls).owned_by(finger) }
+  }
+
+  claim if rests {
+    every button: Button { controls.is_down(button) == (old controls).is_down(button) }
+  }
+
+  claim if rests {
+    every name: Text { identical(controls.tilt(name), (old controls).tilt(name)) }
+  }
+
+  controls.touch(heel, x, y)
+  controls.move(heel, to.0, to.1)
+}
+
+// A thumb gets just what it would if a resting heel weren't there. This returns a twin whose heel
+// had lifted.
+pub fn a_heel_keeps_no_thumb_from_a_control(
+  edit controls: Controls,
+  heel: Int,
+  thumb: Int,
+  x: F64,
+  y: F64,
+  control: Control,
+) -> Controls {
+  require controls.is_resting(heel)
+
+  claim if succeeds and controls.has(control) {
+    (controls.owned_by(thumb) == control.name) == (result.owned_by(thumb) == control.name)
+  }
+
+  var twin = controls
+  twin.lift(heel)
+  twin.touch(thumb, x, y)
+  controls.touch(thumb, x, y)
+  twin
+}
+
+// Neither a landing nor a roll gets a control from outside both its zone and its face.
+pub fn a_zoned_control_isnt_got_from_outside(
+  edit controls: Controls,
+  finger: Int,
+  x: F64,
+  y: F64,
+  name: Text,
+  is_landing: Bool,
+) {
+  require is_landing or controls.owned_by(finger) != name
+
+  claim if succeeds and (old controls).is_outside_zone_and_face(name, vec2(x, y)) {
+    controls.owned_by(finger) != name
+  }
+
+  if is_landing { controls.touch(finger, x, y) } else { controls.move(finger, x, y) }
+}
+
+// Changing only zones or rests changes nothing that a finger has, and reports nothing.
+pub fn zones_and_rests_disturb_nothing(edit controls: Controls, rearrangement: Rearrangement) {
+  require rearrangement is :zones(_) | :rests(_)
+
+  claim every finger: Int { controls.owned_by(finger) == (old controls).owned_by(finger) }
+  claim every name: Text { identical(controls.tilt(name), (old controls).tilt(name)) }
+  claim every button: Button { controls.is_down(button) == (old controls).is_down(button) }
+  claim controls.history() == (old controls).history()
+
+  rearrange(edit controls, rearrangement)
+  prove every name: Text { identical(controls.tilt(name), (old controls).tilt(name)) } by {
+    what_is_held_alike_reads_alike(controls, old controls, name)
+  }
 }

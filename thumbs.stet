@@ -7,7 +7,7 @@ import ./src/geometry { Coordinate, Point, is_inside, is_possible, is_zero }
 import ./src/grip { Grip, covers, group_of, is_aimed_at, is_on_face, rolls_by_the_rule, target }
 import ./src/layout { Placed, has_unique_names, place_on }
 import ./src/pad as pads
-import ./src/presses { Presses }
+import ./src/presses { Presses, with_no_differences_nothing_is_reported }
 import ./src/shapes { shapes_of }
 import ./src/stick as sticks { is_within_full_tilt }
 
@@ -220,12 +220,18 @@ pub fn Controls.set_hand(edit self, hand: Hand) {
 pub fn Controls.set_zones(edit self, zones: Map<Text, Zone>) fails BadZone {
   claim succeeds == are_valid(zones)
   claim if succeeds { identical(@zones, zones) } else { identical(self, old self) }
+  claim @has_same_grips(old self)
+  claim every pressable: Button { @is_down(pressable) == (old self).is_down(pressable) }
+  claim @history() == (old self).history()
 
   for name, zone in zones {
     if not zone.is_valid() { fail BadZone { name } }
   }
 
   @rearrange(@controls, zones, @screen, @hand)
+  prove every i in 0..@placed.size { @placed[i].is_like((old @placed)[i]) }
+  proof the_same_grips_press_the_same(self, old self)
+  proof with_no_differences_nothing_is_reported(@presses, old @presses, :layout_changed)
 }
 
 // Replaces all the rests. They only matter to a finger as it lands, so this changes nothing for one
@@ -540,6 +546,15 @@ internal spec fn Controls.is_a_resting_spot(self, point: Point) -> Bool {
     and every control in @placed { not covers(control, point) }
 }
 
+// Whether a control of this name has a zone, and the point is outside both that and its face.
+internal spec fn Controls.is_outside_zone_and_face(self, name: Str, point: Point) -> Bool {
+  @zones.has(name) and every control in @placed {
+    control.name != name
+      or not (covers(control, point)
+        or (control.zone is some(zone) and zone.area is some(area) and is_inside(area, point)))
+  }
+}
+
 spec fn Controls.is_open_to(self, finger: Int, control: Placed) -> Bool {
   control.kind is :button(_)
     or every other: Int { other == finger or @owned_by(other) != control.name }
@@ -616,6 +631,40 @@ spec fn Controls.has_same_grip(self, before: Controls, finger: Int) -> Bool {
   now = @grips.get(finger) else return false
   identical(now.control, Placed { ..was.control, zone: now.control.zone })
     and (identical(now.hold, was.hold) or (now.hold is :button(_) and was.hold is :button(_)))
+}
+
+spec fn Controls.has_same_grips(self, before: Controls) -> Bool {
+  every finger: Int {
+    if @grips.has(finger) or before.grips.has(finger) { @has_same_grip(before, finger) }
+  }
+}
+
+proof fn the_same_grips_press_the_same(now: Controls, before: Controls) {
+  require now.has_same_grips(before)
+
+  claim every pressable: Button {
+    now.presses.down.has(pressable) == before.presses.down.has(pressable)
+  }
+}
+
+// Whether the same fingers own the control of this name, and hold it just as they did.
+internal spec fn Controls.holds_alike(self, before: Controls, name: Str) -> Bool {
+  every finger: Int {
+    (@owned_by(finger) == name) == (before.owned_by(finger) == name)
+      and (@owned_by(finger) != name or @has_same_grip(before, finger))
+  }
+}
+
+internal proof fn what_is_held_alike_reads_alike(now: Controls, before: Controls, name: Text) {
+  spec is_alike = now.holds_alike(before, name)
+
+  claim if is_alike { identical(now.tilt(name), before.tilt(name)) }
+  claim if is_alike { now.is_down(:button(name)) == before.is_down(:button(name)) }
+  claim if is_alike {
+    every way: Direction {
+      now.is_down(:pad(name, way)) == before.is_down(:pad(name, way))
+    }
+  }
 }
 
 spec fn Controls.ends_rolls_in_changed_groups(self, before: Controls) -> Bool {

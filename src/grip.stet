@@ -119,6 +119,10 @@ fn buttons_grouped_with(held: Placed, controls: [Placed]) -> List<Placed> {
 fn has_group_changed(held: Placed, before: [Placed], controls: [Placed]) -> Bool {
   claim result == (group_of(controls, held) != group_of(before, held))
 
+  prove if controls == before { group_of(controls, held) == group_of(before, held) } by {
+    equal_layouts_have_equal_groups(controls, before, held)
+  }
+
   // The first test saves copying the groups when an app sets the same layout on every frame.
   controls != before and buttons_grouped_with(held, controls) != buttons_grouped_with(held, before)
 }

@@ -107,6 +107,17 @@ pub spec fn Presses.reports_only_differences(self, before: Presses, cause: Cause
   }
 }
 
+pub proof fn with_no_differences_nothing_is_reported(now: Presses, before: Presses, cause: Cause) {
+  require now.reports_only_differences(before, cause)
+  require every button: Button { now.down.has(button) == before.down.has(button) }
+
+  claim now.pending.size <= before.pending.size
+
+  prove if now.pending.size > before.pending.size {
+    now.pending[before.pending.size] is :pressed(_)
+  }
+}
+
 // Whether the last thing that happened to the button was a press.
 pub spec fn ends_pressed(changes: [Change], button: Button) -> Bool {
   last = changes.last() else return false

@@ -1,25 +1,38 @@
 // Why a layout change that leaves a group as it was leaves its rolls alone too.
 part of grip
 
+proof fn equal_layouts_have_equal_groups(one: [Placed], other: [Placed], held: Placed) {
+  require one == other
+
+  claim group_of(one, held) == group_of(other, held)
+
+  if one.size > 0 {
+    equal_layouts_have_equal_groups(one[..one.size - 1], other[..other.size - 1], held)
+  }
+}
+
 // A roll depends on nothing but the thumb and its group.
 pub proof fn equal_groups_roll_alike(
   one: [Placed],
   other: [Placed],
   held: Placed,
+  kept: Placed,
   a: Placed,
   b: Placed,
   point: Point,
 ) {
-  about rolls_by_the_rule(one, held, a, point), rolls_by_the_rule(other, held, b, point)
+  about rolls_by_the_rule(one, held, a, point), rolls_by_the_rule(other, kept, b, point)
 
-  require rolls_by_the_rule(one, held, a, point), rolls_by_the_rule(other, held, b, point)
-  require group_of(one, held) == group_of(other, held)
+  require rolls_by_the_rule(one, held, a, point), rolls_by_the_rule(other, kept, b, point)
+  require identical(kept, Placed { ..held, zone: kept.zone })
+  require group_of(one, kept) == group_of(other, kept)
   require is_possible(point.x, point.y), every control in one { control.is_in_range() }
 
   claim a.name == b.name
 
   spec group = group_of(one, held)
-  spec twin = group_of(other, held)
+  spec twin = group_of(other, kept)
+  prove identical(group, group_of(one, kept))
   prove every at in 0..group.size { measures_alike(group[at], twin[at], point) } by {
     equal_controls_measure_alike(group[at], twin[at], point)
   }
