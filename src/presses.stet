@@ -112,10 +112,6 @@ pub proof fn with_no_differences_nothing_is_reported(now: Presses, before: Press
   require every button: Button { now.down.has(button) == before.down.has(button) }
 
   claim now.pending.size <= before.pending.size
-
-  prove if now.pending.size > before.pending.size {
-    now.pending[before.pending.size] is :pressed(_)
-  }
 }
 
 // Whether the last thing that happened to the button was a press.
