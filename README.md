@@ -4,7 +4,7 @@ A Stet package that makes sticks, direction pads and buttons out of bare glass. 
 Add it to your project with `stet add DIR local/thumbs`, where DIR is this folder.
 
 ```stet
-import local/thumbs { Controls, Place, Screen }
+import local/thumbs { Controls, Place, Rest, Screen, Zone }
 
 fn main() {
   layout = [
@@ -15,7 +15,12 @@ fn main() {
 
   var controls = Controls(layout, Screen { width: 840.0, height: 390.0, pixels_per_mm: 6.0 })
 
+  // The stick answers anywhere in the left half, apart from the corner where the hand lies.
+  controls.set_zones(Map.of_pairs([("drive", Zone { right: 0.5 })]))
+  controls.set_rests([Rest { place: Place { anchor: :bottom_left }, width: 40.0, height: 40.0 }])
+
   // Pass on each touch as it comes, with its finger's id and its position in pixels.
+  controls.touch(0, 30.0, 365.0)  // The heel of the hand rests, and gets nothing.
   controls.touch(1, 210.0, 250.0)  // The stick centers itself here,
   controls.move(1, 210.0, 150.0)  // and is pushed all the way forward.
   controls.touch(2, 660.0, 330.0)  // The other thumb lands on the horn,
@@ -39,7 +44,7 @@ fn main() {
 
 That prints `speed 1`, `horn on`, `horn off`, `lamp on` and `lamp off`.
 
-demo/ is a longer program to start from. Build it with `stet build demo/main.stet -o tmp/demo`. Then `tmp/demo` prints what a rover is told at each step of a short drive, and `tmp/demo --svg > tmp/drive.svg` draws the screen at each step.
+demo/ is a longer program to start from. Build it with `stet build demo/main.stet -o tmp/demo`. Then `tmp/demo` prints what a rover is told at each step of a short drive, and `tmp/demo --svg > tmp/drive.svg` draws the screen at each step, with the stick's zone in blue and the rest in mauve.
 
 ## Laying out
 Each control has a name of its own, a `Place`, a `diameter`, and a `reach`, which is how far outside the rim a finger can land and still get it. All lengths are in millimeters.
@@ -56,6 +61,21 @@ Each control has a name of its own, a `Place`, a `diameter`, and a `reach`, whic
 - A `Screen` is in the same pixels as your touches, with (0, 0) at the top left. On a phone there are about 6 points, dp or CSS pixels to the millimeter. Give it `insets` to keep clear of a notch.
 - Write the layout for the right hand. For `:left`, the places are mirrored and the directions aren't. A place with `is_mirrored: false` stays put. Mirroring swaps a pair of separate left and right buttons, so steer with a pad or a stick.
 
+## Zones and rests
+A **zone** lets a thumb land without looking. It's a rectangle whose `left`, `top`, `right` and `bottom` are shares, from 0 to 1, of the usable glass, which is the screen less its insets. An edge that you leave out is the glass's own, so `Zone { right: 0.5 }` is the left half. A zone replaces its control's reach, though the face still counts, and it's mirrored when its control is.
+
+**A pad or a fixed stick with a zone acts at once, however far away the finger lands.** A stray touch across the screen can mean full tilt, so give a large zone to a floating or dragged stick.
+
+A **rest** is where the heel of a hand can lie. It has a `width` and a `height` in millimeters, and its center is at a `Place`. It's mirrored like a control, but never moved in from an edge.
+
+Both include their edges. A finger that lands takes the first of these that applies:
+1. On any control's face, it gets the topmost. So keep the faces away from where the heel lies.
+2. On a rest, it gets nothing, and is resting.
+3. In reach of controls that have no zone, it gets the nearest.
+4. In any zones, it gets the control that's latest in the layout.
+
+Zones and rests last until you set them again, even through `set_layout`. A zone belongs to whichever control has its name, and does nothing while there's none, so set the zones again if you switch to a layout that uses a name for something else.
+
 ## Using `Controls`
 | Call | What it does |
 |-|-|
@@ -63,15 +83,20 @@ Each control has a name of its own, a `Place`, a `diameter`, and a `reach`, whic
 | `touch(finger, x, y)`, `move(finger, x, y)`, `lift(finger)`, `cancel(finger)` | Pass on a touch. |
 | `cancel_all()` | Cancels every touch. |
 | `set_layout(layout)`, `set_screen(screen)`, `set_hand(hand)` | Change the layout, even while fingers are down. |
+| `set_zones(zones)`, `set_rests(rests)` | Replace all the zones, as a Map from controls' names, or all the rests. There are none at first. |
 | `tilt(name)` | A stick's value, with x rightward, **y upward** and a length of at most 1. It's zero if there's no such stick. |
 | `take_changes()` | The presses and releases since the last call. They pile up until you take them. A release says why: `:lifted`, `:moved`, `:canceled` or `:layout_changed`. |
 | `is_down(:button(name))`, `is_down(:pad(name, :up))` | Whether it's down now. |
-| `owned_by(finger)` | The finger's control, or none if it's free for something else, such as a camera. |
+| `owned_by(finger)` | The finger's control, or none. |
+| `is_resting(finger)` | Whether it landed to rest, which lasts until its touch ends. A finger that owns nothing and isn't resting is free for something else, such as a camera. |
 | `shapes()` | Circles and triangles in pixels, from back to front. Each names its control and its part, and says whether to light it up. |
+| `zone_hints()`, `rest_hints()` | Each zone with its control's name, in the layout's order, and each rest in the order given, as rectangles in pixels. A rest may hang over the screen's edge. |
 
 When the layout changes, a control that's just as it was, on a screen of the same width and height, isn't disturbed. So a new inset disturbs only the controls that it moves. Any other button or pad is released. Any other stick is stopped: it stays with its thumb, and reads zero however that thumb moves and whatever layout follows. **The user has to lift and land again to steer.**
 
-Once a layout change adds, removes, disturbs or reorders any buttons of a finger's group, **that finger rolls no more until it lands again,** so a button can't fire by appearing beside it. Its own button stays down, unless the change disturbed that one. NOTES.md has the finer rules.
+Adding, removing, changing or moving a zone or a rest disturbs no control, so you can reshape them in mid-drive.
+
+Once a layout change adds, removes, disturbs or reorders any buttons of a finger's group, or adds, removes, changes or moves one of their zones, **that finger rolls no more until it lands again,** so a button can't fire by appearing beside it. Its own button stays down, unless the change disturbed that one. NOTES.md has the finer rules.
 
 If a half turn of the phone leaves your `Screen` the same, call `cancel_all()`. The package can't see that turn, and would take it for a thumb that had jumped across the glass.
 
@@ -82,15 +107,18 @@ These hold after any sequence of calls.
 - **A floating or dragged stick reads zero** at the moment that it's touched.
 - **Only a finger that lands or moves starts anything.** After a layout change, nothing is down that wasn't already, and each stick reads as it did or reads zero.
 - **A held stick that a layout change disturbs reads zero** for as long as that touch has it, through any moves and any later layouts. No touch or move stops a stick, so the next touch steers as usual.
-- **A layout change disturbs only what it changes.** A control that's the same in both layouts and stays in the same place, on a screen of the same width and height, keeps its fingers, reads as it did, and is neither released nor pressed. No finger goes on with a control's old size or settings.
-- **The layout, the screen and the hand each last** until they're set again, and the controls are always placed from the latest of all three.
+- **A layout change disturbs only what it changes.** A control that's the same in both layouts, whatever becomes of its zone, and stays in the same place, on a screen of the same width and height, keeps its fingers, reads as it did, and is neither released nor pressed. No finger goes on with a control's old size or settings.
+- **The layout, the zones, the rests, the screen and the hand each last** until they're set again, and the controls and their zones are always placed from the latest.
 - **A stick never reads past full tilt,** even by rounding. Its length, its squared length and the size of each axis are at most 1, and are never NaN.
 - **A pad never presses two opposite directions,** and a four-way pad presses just one at a time.
 - **Changing hands mirrors the controls** across the usable glass, to within 0.0001 pixels, apart from those that opt out. Their heights, sizes and settings stay the same.
 - **Left is still left,** for either hand. After a touch or a move, neither axis of a stick reads away from the thumb, and unless the stick is stopped, each reads toward it once the thumb is 0.001 pixels past the dead zone along that axis. A pad presses a direction only if the thumb is on that side of its center. It does press it if the thumb is that far past the dead zone, and at least twice as far that way as sideways.
 - **A thumb in a dead zone starts nothing.** A stick reads zero there, and a pad presses no direction that wasn't down already.
-- **A finger gets the topmost control that it lands on,** rim included, and never one that's under it there. If it's on none, it gets the nearest in reach, measured from the center in each control's own radii, and the later in a tie. If its choice is another finger's stick or pad, it gets nothing.
-- **A thumb rolls** just when that same choice, made among the buttons of its group, is under 85% as many radii away as its own, and no layout change has touched that group since it landed. No other move changes what a finger owns, and one that has landed doesn't roll without moving.
+- **A finger gets the topmost control that it lands on,** rim included, and never one that's under it there. If it's on none, it rests just when it's on a rest. Otherwise it gets the nearest in reach that has no zone, measured from the center in each control's own radii, and the later in a tie. Failing that, it gets the latest whose zone it's in. If its choice is another finger's stick or pad, it gets nothing.
+- **A resting finger owns nothing,** and rests until its own touch ends. Its landing and its moves press and steer nothing, and a thumb gets just the control that it would without it.
+- **A control with a zone is never got from outside both that zone and its face,** by a landing or by a roll.
+- **Setting zones or rests changes nothing that a finger owns,** that a stick reads or that is down, and reports no change.
+- **A thumb rolls** just when that same choice, made among the buttons of its group and ignoring rests, is under 85% as many radii away as its own, and no layout change has touched that group or its zones since it landed. No other move changes what a finger owns, and one that has landed doesn't roll without moving.
 - **A layout change causes no roll.** After a change and a move, a finger has no button but the one that it held, or the one that it would have rolled onto anyway.
 - **A release says why,** for a lift, a cancel, a move or a layout change, and none of those releases a button only to press it again.
 
@@ -98,6 +126,7 @@ The proofs take the claims of Stet's standard library as given, and stop at the 
 
 ## What's only tested
 - Where a control lies for the right hand, with its anchor, the insets and the edges. The proofs about aiming, rolling, mirroring and what a layout change disturbs start from that place.
+- Where a zone or a rest lies, for either hand, and the hints that give it. The proofs about zones and rests start from those rectangles.
 - How far a stick is tilted between zero and full, its exact angle, and how far an overshoot drags its center.
 - Just where a pad's sectors end, and how far a held direction lasts into the next sector or the dead zone.
 - That releases are reported before presses, and that a finger that lands twice releases as `:canceled`.
@@ -106,4 +135,4 @@ The proofs take the claims of Stet's standard library as given, and stop at the 
 Besides examples, random sessions on random layouts are compared with tests/model.tests, a plain version that shares no code with the package. Nothing has been tried on a real touchscreen.
 
 ## What's checked as it runs
-A layout with a repeated name fails with `DuplicateName`. A position that's NaN, infinite or over a billion pixels away fails with `BadPosition`. Either failure changes nothing. Sizes have ranged types, so a negative diameter or a density of zero panics where it's written. Check one that comes from outside first, as in `thumbs.Density.of(x)`.
+A layout with a repeated name fails with `DuplicateName`. A position that's NaN, infinite or over a billion pixels away fails with `BadPosition`. A zone with an edge outside 0 to 1, or without a positive width and height, fails with `BadZone`, and a rest without them fails with `BadRest`. None of those failures changes anything. Other sizes have ranged types, so a negative diameter or a density of zero panics where it's written. Check one that comes from outside first, as in `thumbs.Density.of(x)`.
