@@ -1,5 +1,9 @@
 # Notes
 
+## Open questions
+- **Should a trim apply to a thumb that's in the dead zone?** The ticket doesn't say. Here it doesn't, or a tremor just after landing would turn a parked rover. The cost is that the sideways reading steps by the whole trim as the thumb leaves the dead zone.
+- **What gives way when a trim would take a stick past full tilt?** Rule 5 outranks the plain sum. Here both axes shrink alike, so the trim still steers at full speed: straight ahead with 0.25 reads about (0.243, 0.970).
+
 ## Rules that must always hold
 1. Once my thumb has a stick, it keeps it until it lifts, wherever it wanders, and no other finger can steer it.
 2. Every press gets exactly one release, even if my touch is canceled or the layout changes.
@@ -8,13 +12,15 @@
 5. A stick never reads more than full tilt, and a pad never presses two opposite ways.
 6. A layout change never presses a button or pushes a stick for me, even at my thumb's next tremor.
 7. Changing hands moves the controls to the other side, but left is still left.
-8. The hand, the screen, the layout, the zones and the rests each last until they're set again.
+8. The hand, the screen, the layout, the zones, the rests and my trim each last until they're set again.
 9. A layout change doesn't disturb a control that it leaves as it was, and no control keeps its old size or settings. A screen of a new width or height disturbs them all, since it may have turned.
 10. After a layout change stops my stick, it reads zero until I land on it again.
 11. A finger that lands on a control's face never gets a control that's under it there, and doesn't roll without moving.
 12. A finger that lands on a rest, and on no control's face, never presses or steers anything and never keeps my thumb from a control.
 13. A control with a zone is never got by a finger that's outside both its zone and its face.
 14. Changing only zones and rests never changes what my stick reads or what is down.
+15. A stick whose trim is 0 reads exactly as it would if there were no trims.
+16. Setting a trim never takes a control from my finger, presses or releases anything, or changes what another stick reads.
 
 ## Other rules
 - A finger gets its control when it lands. One that lands on bare glass gets nothing that it later passes over.
@@ -40,4 +46,7 @@
 - A control that would hang over an edge or an inset is moved in, and one that can't fit is centered. Controls are never shrunk, so they may overlap on a small screen.
 - If the insets leave no glass, a zone holds nothing and has no rectangle to draw, so its control is got only on its face. Rests still work.
 - A floating stick is centered exactly where the thumb lands, even if its base then hangs over an edge, which leaves little room to tilt it that way.
+- A trim is added only while the thumb is pushing the stick. One that's let go, just touched (unless it's fixed), stopped or in its dead zone reads zero whatever its trim.
+- A trim can outweigh a small push the other way, so a thumb that's a little left can read right. Full tilt against the trim reads short of 1 by that much.
+- A trim that's set for a pad's or a button's name is kept and can be asked for, and applies if a stick later has that name.
 - A full tilt may read a hair short of 1 by rounding, even along an axis, so don't compare it with `==`.
