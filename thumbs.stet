@@ -28,6 +28,7 @@ pub type Rest = layout.Rest
 pub type Stick = sticks.Stick
 pub type Centering = sticks.Centering
 pub type DeadZone = sticks.DeadZone
+pub type Trim = sticks.Trim
 pub type Pad = pads.Pad
 pub type Ways = pads.Ways
 pub type Direction = presses.Direction
@@ -62,6 +63,15 @@ pub data BadRest { index: Int }
 BadRest is Shown {
   fn text(self) -> Text {
     "the rest at index {@index} needs a positive width and height"
+  }
+}
+
+// A trim is outside -0.25 to 0.25, or is NaN.
+pub data BadTrim { name: Text, trim: F64 }
+
+BadTrim is Shown {
+  fn text(self) -> Text {
+    "the trim of {@name} has to be from -0.25 to 0.25, not {@trim}"
   }
 }
 
@@ -117,6 +127,7 @@ pub type Controls {
   controls: List<Control>,
   zones: Map<Text, Zone> = Map(),
   rests: List<Rest> = [],
+  trims: Map<Text, Trim> = Map(),
   pub readonly screen: Screen,
   pub readonly hand: Hand,
   placed: List<Placed>,
@@ -149,6 +160,7 @@ pub type Controls {
   claim every pub method except [set_layout] { identical(@controls, old @controls) }
   claim every pub method except [set_zones] { identical(@zones, old @zones) }
   claim every pub method except [set_rests] { identical(@rests, old @rests) }
+  claim every pub method except [set_trim] { identical(@trims, old @trims) }
   claim every pub method except [set_screen] { identical(@screen, old @screen) }
   claim every pub method except [set_hand] { @hand == old @hand }
   // A finger keeps its stick until its own touch ends, or the layout has no such stick.
@@ -180,6 +192,10 @@ pub fn Controls.new(controls: [Control], screen: Screen, hand: Hand = :right) ->
   claim if succeeds { result.grips.is_empty() and result.history().is_empty() }
   claim if succeeds {
     result.zones.is_empty() and result.rests.is_empty() and result.resting.is_empty()
+  }
+
+  claim if succeeds {
+    every name: Text { result.trim(name) == 0.0 }
   }
 
   check_names(controls)
@@ -247,6 +263,23 @@ pub fn Controls.set_rests(edit self, rests: [Rest]) fails BadRest {
 
   @rests = rests
 }
+
+// Replaces the trim of whichever stick has this name, now or in a later layout. A positive one
+// steers to the right, for either hand. It isn't a layout change.
+pub fn Controls.set_trim(edit self, name: Str, trim: F64) fails BadTrim {
+  claim succeeds == (-0.25 <= trim <= 0.25)
+  claim if succeeds { identical(@trim(name), trim) } else { identical(self, old self) }
+  claim every other: Text {
+    other == name or identical(@trim(other), (old self).trim(other))
+  }
+
+  claim identical(@grips, old @grips) and identical(@presses, old @presses)
+
+  @trims[name] = Trim.of(trim) else fail BadTrim { name, trim }
+}
+
+// Returns the trim that was last set for this name, or 0 if none was.
+pub fn Controls.trim(self, name: Str) -> Trim { @trims.get(name) else 0.0 }
 
 fn Controls.rearrange(
   edit self,

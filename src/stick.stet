@@ -14,6 +14,9 @@ pub type Centering =
 // The part of the radius, around the center, in which a stick reads zero.
 pub type DeadZone = F64 where 0.0 <= it <= 0.99
 
+// What's added to a stick's sideways reading, for a rover that pulls to one side.
+pub type Trim = F64 where -0.25 <= it <= 0.25
+
 pub data Stick { centering: Centering, dead_zone: DeadZone }
 
 // A stick with a thumb on it. `thumb` is none once a layout change has stopped the stick. It stays
