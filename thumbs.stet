@@ -9,7 +9,7 @@ import ./src/layout { Placed, has_unique_names, place_on }
 import ./src/pad as pads
 import ./src/presses { Presses, with_no_differences_nothing_is_reported }
 import ./src/shapes { shapes_of }
-import ./src/stick as sticks { is_within_full_tilt }
+import ./src/stick as sticks { is_within_full_tilt, trimmed }
 
 pub type Millimeters = layout.Millimeters
 pub type Diameter = layout.Diameter
@@ -464,7 +464,8 @@ pub fn Controls.take_changes(edit self) -> List<Change> {
 pub fn Controls.is_down(self, pressable: Button) -> Bool { @presses.down.has(pressable) }
 
 // Returns how a stick is pushed, with x rightward, y upward and a length of at most 1. It's zero if
-// no finger is on the stick, or the layout has no such stick.
+// no finger is on the stick, or the layout has no such stick. Its trim is added to x while it's
+// pushed past its dead zone.
 pub fn Controls.tilt(self, name: Str) -> Vec2<F64> {
   claim is_within_full_tilt(result)
   claim is_zero(result)
@@ -474,7 +475,7 @@ pub fn Controls.tilt(self, name: Str) -> Vec2<F64> {
   }
 
   if @grip_on(name) is some(held) and held.hold is :stick(lever) {
-    lever.tilt()
+    trimmed(lever.tilt(), @trim(name))
   } else {
     Vec2.zero()
   }

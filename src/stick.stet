@@ -94,6 +94,14 @@ fn tilt_at(offset: Vec2<F64>, dead: F64, radius: F64) -> Vec2<F64> {
   scaled(direction, share)
 }
 
+// A stick that isn't pushed takes no trim, or a parked rover would turn. Past full tilt both axes
+// shrink alike, since cutting only x would lose the trim at full speed.
+pub fn trimmed(tilt: Vec2<F64>, trim: Trim) -> Vec2<F64> {
+  if trim == 0.0 or tilt == Vec2.zero() { return tilt }
+  sum = vec2(tilt.x + trim, tilt.y)
+  if sum.length_squared() <= 1.0 { sum } else { scaled(sum / sum.length(), 1.0) }
+}
+
 // Rounding can take a full tilt a hair past 1, so this takes it back.
 fn scaled(direction: Vec2<F64>, share: F64) -> Vec2<F64> {
   claim if is_scalable(direction, share) { is_within_full_tilt(result) }

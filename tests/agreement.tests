@@ -115,7 +115,7 @@ fn step(edit rng: Rng, edit controls: Controls, edit model: Model) {
 
   // What's down throughout the step. A finger that lands twice lets go before it presses again.
   var kept = model.down(), cause = Cause.layout_changed
-  match rng.below(66) {
+  match rng.below(70) {
     0..=5 => {
       layout = edited(edit rng, model.layout)
       controls.set_layout(layout)
@@ -164,6 +164,12 @@ fn step(edit rng: Rng, edit controls: Controls, edit model: Model) {
       controls.set_rests(rests)
       model.rearrange(Model { ..model, rests })
     }
+    34..=37 => {
+      name = one_of(edit rng, names)
+      trim = one_of(edit rng, [-0.25, -0.1, 0.0, 0.05, 0.25])
+      controls.set_trim(name, trim)
+      model.trims[name] = trim
+    }
     else => {
       cause = :moved
       controls.move(finger, point.x, point.y)
@@ -189,6 +195,7 @@ fn compare_readings(controls: Controls, model: Model) {
 
   down = model.down()
   for name in names {
+    expect controls.trim(name) == (model.trims.get(name) else 0.0)
     tilt = model.tilt(name)
     expect is_near(controls.tilt(name), tilt.x, tilt.y)
     for button in [Button.button(name)] + Direction.all.map(way => Button.pad(name, way)) {

@@ -19,6 +19,7 @@ pub data Model {
   hand: Hand,
   zones: Map<Text, Zone> = Map(),
   rests: List<Rest> = [],
+  trims: Map<Text, F64> = Map(),
   fingers: Map<Int, Finger> = Map(),
   resting: List<Int> = [],
 }
@@ -225,7 +226,10 @@ pub fn Model.tilt(self, name: Str) -> Vec2<F64> {
   finger = @finger_on(name) else return Vec2.zero()
   offset = ((finger.thumb else finger.center) - finger.center) / @radius(control)
   length = ((offset.length() - stick.dead_zone) / (1.0 - stick.dead_zone)).clamp(0.0, 1.0)
-  vec2(offset.x, -offset.y).normalize_or_zero() * length
+  if length == 0.0 { return Vec2.zero() }
+  pushed = vec2(offset.x, -offset.y).normalize_or_zero() * length
+  steered = pushed + vec2(@trims.get(name) else 0.0, 0.0)
+  steered / max(steered.length(), 1.0)
 }
 
 pub fn Model.down(self) -> Set<Button> {
