@@ -2,6 +2,7 @@
 import vectors { vec2 }
 import ./src/layout { place_on }
 import ./src/presses { ends_pressed, takes_turns }
+import ./src/geometry { is_zero }
 import ./thumbs {
   Button, Control, Controls, Hand, Rest, Screen, Zone, what_is_held_alike_reads_alike,
 }
@@ -265,4 +266,33 @@ pub fn zones_and_rests_disturb_nothing(edit controls: Controls, rearrangement: R
   prove every name: Text { identical(controls.tilt(name), (old controls).tilt(name)) } by {
     what_is_held_alike_reads_alike(controls, old controls, name)
   }
+}
+
+// A stick whose trim is 0 reads just what its thumb makes it, to the last bit.
+pub proof fn a_trim_of_zero_changes_nothing(controls: Controls, name: Text) {
+  require controls.trim(name) == 0.0
+
+  claim identical(controls.tilt(name), controls.untrimmed_tilt(name))
+}
+
+// No trim moves a rover that would have stood still, speeds one up or puts it into reverse.
+pub proof fn a_trim_only_steers(controls: Controls, name: Text) {
+  spec push = controls.untrimmed_tilt(name)
+  spec reading = controls.tilt(name)
+
+  claim if is_zero(push) { is_zero(reading) }
+  claim min(push.y, 0.0) <= reading.y <= max(push.y, 0.0)
+}
+
+// Setting a trim changes nothing that a finger has or that another stick reads, and reports
+// nothing.
+pub fn a_trim_disturbs_nothing(edit controls: Controls, name: Text, trim: F64) {
+  claim every finger: Int { controls.owned_by(finger) == (old controls).owned_by(finger) }
+  claim every button: Button { controls.is_down(button) == (old controls).is_down(button) }
+  claim controls.history() == (old controls).history()
+  claim every other: Text {
+    other == name or identical(controls.tilt(other), (old controls).tilt(other))
+  }
+
+  controls.set_trim(name, trim)
 }

@@ -9,7 +9,7 @@ import ./src/layout { Placed, has_unique_names, place_on }
 import ./src/pad as pads
 import ./src/presses { Presses, with_no_differences_nothing_is_reported }
 import ./src/shapes { shapes_of }
-import ./src/stick as sticks { is_within_full_tilt, trimmed }
+import ./src/stick as sticks { is_within_full_tilt }
 
 pub type Millimeters = layout.Millimeters
 pub type Diameter = layout.Diameter
@@ -167,8 +167,9 @@ pub type Controls {
   claim every pub method except [touch, lift, cancel, cancel_all] { @keeps_sticks(old self) }
   // A stick that a layout change has stopped stays so for as long as that touch has it.
   claim every pub method except [touch] { @keeps_sticks_stopped(old self) }
-  // Only a finger that lands or moves can press a button or push a stick.
-  claim every pub method except [touch, move] { @starts_nothing(old self) }
+  // Only a finger that lands or moves can press a button or push a stick. A trim only steers one
+  // that's pushed already, as `set_trim` and `tilt` claim.
+  claim every pub method except [touch, move, set_trim] { @starts_nothing(old self) }
   // A layout change disturbs the controls that it changes, and no others.
   claim every pub method except [touch, move, lift, cancel, cancel_all] {
     @spares_the_unchanged(old self) and @lets_go_of_the_changed(old self)
@@ -265,7 +266,7 @@ pub fn Controls.set_rests(edit self, rests: [Rest]) fails BadRest {
 }
 
 // Replaces the trim of whichever stick has this name, now or in a later layout. A positive one
-// steers to the right, for either hand. It isn't a layout change.
+// steers to the right, for either hand. It shows in `tilt` at once, and isn't a layout change.
 pub fn Controls.set_trim(edit self, name: Str, trim: F64) fails BadTrim {
   claim succeeds == (-0.25 <= trim <= 0.25)
   claim if succeeds { identical(@trim(name), trim) } else { identical(self, old self) }
@@ -274,6 +275,11 @@ pub fn Controls.set_trim(edit self, name: Str, trim: F64) fails BadTrim {
   }
 
   claim identical(@grips, old @grips) and identical(@presses, old @presses)
+  claim every other: Text {
+    other == name or identical(@tilt(other), (old self).tilt(other))
+  }
+
+  claim identical(@untrimmed_tilt(name), (old self).untrimmed_tilt(name))
 
   @trims[name] = Trim.of(trim) else fail BadTrim { name, trim }
 }
@@ -468,14 +474,24 @@ pub fn Controls.is_down(self, pressable: Button) -> Bool { @presses.down.has(pre
 // pushed past its dead zone.
 pub fn Controls.tilt(self, name: Str) -> Vec2<F64> {
   claim is_within_full_tilt(result)
+  claim sticks.is_trimmed(result, @untrimmed_tilt(name), @trim(name))
   claim is_zero(result)
     or any _, held in @grips { held.control.name == name and held.hold is :stick(_) }
   claim every _, held in @grips {
-    if held.control.name == name and held.hold is :stick(lever) { identical(result, lever.tilt()) }
+    if held.control.name == name and held.hold is :stick(lever) {
+      identical(result, lever.reading(@trim(name)))
+    }
+  }
+
+  // A thumb in the dead zone gives zero, even if the trim has been set since it last moved.
+  claim every _, held in @grips {
+    if held.control.name == name and held.hold is :stick(lever) and lever.thumb is some(at) {
+      not lever.is_in_dead_zone(at) or is_zero(result)
+    }
   }
 
   if @grip_on(name) is some(held) and held.hold is :stick(lever) {
-    trimmed(lever.tilt(), @trim(name))
+    lever.reading(@trim(name))
   } else {
     Vec2.zero()
   }
@@ -570,6 +586,15 @@ fn checked_point(x: F64, y: F64) -> Point {
 
 // Every change that has been taken, and then those that are waiting to be.
 internal spec fn Controls.history(self) -> [Change] { @presses.taken + @presses.pending }
+
+// What the thumb alone makes a stick read.
+internal spec fn Controls.untrimmed_tilt(self, name: Str) -> Vec2<F64> {
+  if @grip_on(name) is some(held) and held.hold is :stick(lever) {
+    lever.tilt()
+  } else {
+    Vec2.zero()
+  }
+}
 
 spec fn Controls.has_stick(self, name: Str) -> Bool {
   any control in @controls { control.name == name and control.kind is :stick(_) }
@@ -692,7 +717,10 @@ internal spec fn Controls.holds_alike(self, before: Controls, name: Str) -> Bool
 internal proof fn what_is_held_alike_reads_alike(now: Controls, before: Controls, name: Text) {
   spec is_alike = now.holds_alike(before, name)
 
-  claim if is_alike { identical(now.tilt(name), before.tilt(name)) }
+  claim if is_alike and identical(now.trim(name), before.trim(name)) {
+    identical(now.tilt(name), before.tilt(name))
+  }
+
   claim if is_alike { now.is_down(:button(name)) == before.is_down(:button(name)) }
   claim if is_alike {
     every way: Direction {
@@ -728,7 +756,7 @@ spec fn Controls.points_toward(self, finger: Int, thumb: Point) -> Bool {
   held = @grips.get(finger) else return true
   name = held.control.name
   match held.hold {
-    :stick(lever) => lever.points_toward(thumb, @tilt(name))
+    :stick(lever) => lever.points_toward(thumb, @tilt(name), @trim(name))
     :pad(rocker) => rocker.points_toward(thumb) and every direction: Direction {
       @is_down(:pad(name, direction)) == rocker.presses(direction)
     }

@@ -50,12 +50,29 @@ pub fn Lever.follow(edit self, thumb: Point) {
 // rim, so there's no jump on leaving the dead zone, and a diagonal is no faster than straight on.
 pub fn Lever.tilt(self) -> Vec2<F64> {
   claim if @is_in_range() { is_within_full_tilt(result) }
-  claim if @is_in_range() and @thumb is some(at) { @points_toward(at, result) }
+  claim if @is_in_range() and @thumb is some(at) { @pushes_toward(at, result) }
   claim if @thumb is some(at) and @is_in_dead_zone(at) { is_zero(result) }
 
   thumb = @thumb else return Vec2.zero()
   offset = vec2(thumb.x - @base.center.x, @base.center.y - thumb.y)
   tilt_at(offset, @base.radius * @stick.dead_zone, @base.radius)
+}
+
+// The tilt with its trim, as the app gets it.
+pub fn Lever.reading(self, trim: Trim) -> Vec2<F64> {
+  claim if @is_in_range() {
+    is_within_full_tilt(result) and is_trimmed(result, @tilt(), trim)
+  }
+
+  claim if @is_in_range() and @thumb is some(at) { @points_toward(at, result, trim) }
+  claim if trim == 0.0 or is_zero(@tilt()) { identical(result, @tilt()) }
+
+  tilt = @tilt()
+  prove if @is_in_range() and tilt.x <= 0.0 { tilt.x + trim <= trim }
+  prove if @is_in_range() and tilt.x >= 0.0 { tilt.x + trim >= trim }
+  prove if @is_in_range() and trim <= 0.0 { tilt.x + trim <= tilt.x }
+  prove if @is_in_range() and trim >= 0.0 { tilt.x + trim >= tilt.x }
+  trimmed(tilt, trim)
 }
 
 // The ranges are a condition of the claims and not a `proved require`, since Controls' claims call
@@ -68,7 +85,7 @@ fn tilt_at(offset: Vec2<F64>, dead: F64, radius: F64) -> Vec2<F64> {
 
   claim if is_in_range { is_within_full_tilt(result) }
   claim if is_in_range {
-    agrees(result.x, offset.x, dead) and agrees(result.y, offset.y, dead)
+    clearly_agrees(result.x, offset.x, dead) and clearly_agrees(result.y, offset.y, dead)
   }
 
   claim if is_zero(offset) or offset.length() <= dead { is_zero(result) }
@@ -96,10 +113,27 @@ fn tilt_at(offset: Vec2<F64>, dead: F64, radius: F64) -> Vec2<F64> {
 
 // A stick that isn't pushed takes no trim, or a parked rover would turn. Past full tilt both axes
 // shrink alike, since cutting only x would lose the trim at full speed.
-pub fn trimmed(tilt: Vec2<F64>, trim: Trim) -> Vec2<F64> {
+fn trimmed(tilt: Vec2<F64>, trim: Trim) -> Vec2<F64> {
+  spec is_in_range = is_within_full_tilt(tilt)
+
+  claim if trim == 0.0 or is_zero(tilt) { identical(result, tilt) }
+  claim if is_in_range { is_within_full_tilt(result) }
+  claim if is_in_range { is_trimmed(result, tilt, trim) }
+  claim if is_in_range and not is_zero(tilt) {
+    shrinks(result.x, tilt.x + trim) and shrinks(result.y, tilt.y)
+  }
+
   if trim == 0.0 or tilt == Vec2.zero() { return tilt }
   sum = vec2(tilt.x + trim, tilt.y)
-  if sum.length_squared() <= 1.0 { sum } else { scaled(sum / sum.length(), 1.0) }
+  if sum.length_squared() <= 1.0 { return sum }
+  length = sum.length()
+  direction = sum / length
+  prove if is_in_range { 1.0 <= length <= 2.0 }
+  prove if is_in_range { is_scalable(direction, 1.0) }
+  prove if is_in_range { shrinks(direction.x, sum.x) and shrinks(direction.y, sum.y) }
+  prove if is_in_range and sum.x.abs() >= 1e-30 { direction.x.abs() >= 1e-31 }
+  prove if is_in_range and sum.y.abs() >= 1e-30 { direction.y.abs() >= 1e-31 }
+  scaled(direction, 1.0)
 }
 
 // Rounding can take a full tilt a hair past 1, so this takes it back.
@@ -109,8 +143,25 @@ fn scaled(direction: Vec2<F64>, share: F64) -> Vec2<F64> {
     keeps_sign(result.x, direction.x, share) and keeps_sign(result.y, direction.y, share)
   }
 
+  claim if is_scalable(direction, share) and share == 1.0 {
+    is_all_but(result.x, direction.x) and is_all_but(result.y, direction.y)
+  }
+
   tilt = direction * share
   prove if is_scalable(direction, share) { tilt.length_squared() <= 1.0 + 4e-15 }
+  prove if is_scalable(direction, share) { direction.x.abs() <= 2.0 and direction.y.abs() <= 2.0 }
+  prove if is_scalable(direction, share) and share == 1.0 {
+    tilt.x == direction.x and tilt.y == direction.y
+  }
+
+  prove if is_scalable(direction, share) and share == 1.0 {
+    is_all_but(tilt.x * (1.0 - 1e-14), tilt.x)
+  }
+
+  prove if is_scalable(direction, share) and share == 1.0 {
+    is_all_but(tilt.y * (1.0 - 1e-14), tilt.y)
+  }
+
   if tilt.length_squared() > 1.0 { tilt * (1.0 - 1e-14) } else { tilt }
 }
 
@@ -122,7 +173,22 @@ spec fn is_scalable(direction: Vec2<F64>, share: F64) -> Bool {
 spec fn keeps_sign(product: F64, factor: F64, share: F64) -> Bool {
   (if factor <= 0.0 { product <= 0.0 })
     and (if factor >= 0.0 { product >= 0.0 })
-    and (if factor.abs() >= 1e-15 and share >= 1e-14 { product != 0.0 })
+    and (if factor.abs() >= 1e-15 and share >= 1e-14 { product.abs() >= 1e-30 })
+}
+
+// Whether a number has kept its sign and hasn't grown, and hasn't underflowed unless it was tiny.
+spec fn shrinks(now: F64, was: F64) -> Bool {
+  (if was <= 0.0 { was <= now <= 0.0 })
+    and (if was >= 0.0 { 0.0 <= now <= was })
+    and (if was.abs() >= 1e-30 { now != 0.0 })
+}
+
+// Whether a number has shrunk by no more than a hair.
+spec fn is_all_but(now: F64, was: F64) -> Bool {
+  (if was <= 0.0 { was <= now <= 0.0 })
+    and (if was >= 0.0 { 0.0 <= now <= was })
+    and (if was.abs() >= 1e-31 { now != 0.0 })
+    and (now - was).abs() <= 1e-12
 }
 
 pub spec fn is_within_full_tilt(tilt: Vec2<F64>) -> Bool {
@@ -132,19 +198,48 @@ pub spec fn is_within_full_tilt(tilt: Vec2<F64>) -> Bool {
     and tilt.y.abs() <= 1.0
 }
 
-// Whether the tilt is toward the thumb, with y upward.
-pub spec fn Lever.points_toward(self, thumb: Point, tilt: Vec2<F64>) -> Bool {
-  dead = @base.radius * @stick.dead_zone
-  agrees(tilt.x, thumb.x - @base.center.x, dead) and agrees(tilt.y, @base.center.y - thumb.y, dead)
+// Whether a reading is the tilt with the trim added, or full tilt in that same direction if the sum
+// is too long. A stick that isn't tilted takes no trim.
+pub spec fn is_trimmed(reading: Vec2<F64>, tilt: Vec2<F64>, trim: F64) -> Bool {
+  sum = vec2(tilt.x + trim, tilt.y)
+  if trim == 0.0 or is_zero(tilt) {
+    identical(reading, tilt)
+  } else if sum.length_squared() <= 1.0 {
+    identical(reading, sum)
+  } else {
+    (reading.x - sum.x / sum.length()).abs() <= 1e-12
+      and (reading.y - sum.y / sum.length()).abs() <= 1e-12
+  }
 }
 
-// Whether one axis never reads against the thumb, and reads with it once it's clear of the dead
-// zone.
-spec fn agrees(reading: F64, offset: F64, dead: F64) -> Bool {
-  (if offset <= 0.0 { reading <= 0.0 })
-    and (if offset >= 0.0 { reading >= 0.0 })
-    and (if offset < -dead - 1e-3 { reading < 0.0 })
-    and (if offset > dead + 1e-3 { reading > 0.0 })
+// Whether the reading is toward the thumb, with y upward, apart from the trim.
+pub spec fn Lever.points_toward(self, thumb: Point, reading: Vec2<F64>, trim: F64) -> Bool {
+  dead = @base.radius * @stick.dead_zone
+  agrees(reading.x, thumb.x - @base.center.x, dead, trim)
+    and agrees(reading.y, @base.center.y - thumb.y, dead, 0.0)
+}
+
+// Whether one axis never reads against the thumb by more than a trim that's against it. With no
+// such trim, it reads with the thumb once that's clear of the dead zone.
+spec fn agrees(reading: F64, offset: F64, dead: F64, trim: F64) -> Bool {
+  (if offset <= 0.0 { reading <= max(trim, 0.0) })
+    and (if offset >= 0.0 { reading >= min(trim, 0.0) })
+    and (if offset < -dead - 1e-3 and trim <= 0.0 { reading < 0.0 })
+    and (if offset > dead + 1e-3 and trim >= 0.0 { reading > 0.0 })
+}
+
+// The same for a tilt with no trim, which is also too large to underflow when it's scaled back.
+spec fn Lever.pushes_toward(self, thumb: Point, tilt: Vec2<F64>) -> Bool {
+  dead = @base.radius * @stick.dead_zone
+  clearly_agrees(tilt.x, thumb.x - @base.center.x, dead)
+    and clearly_agrees(tilt.y, @base.center.y - thumb.y, dead)
+}
+
+spec fn clearly_agrees(tilt: F64, offset: F64, dead: F64) -> Bool {
+  (if offset <= 0.0 { tilt <= 0.0 })
+    and (if offset >= 0.0 { tilt >= 0.0 })
+    and (if offset < -dead - 1e-3 { tilt <= -1e-30 })
+    and (if offset > dead + 1e-3 { tilt >= 1e-30 })
 }
 
 pub spec fn Lever.is_in_dead_zone(self, thumb: Point) -> Bool {
