@@ -76,6 +76,23 @@ Both include their edges. A finger that lands takes the first of these that appl
 
 Zones and rests last until you set them again, even through `set_layout`. A zone belongs to whichever control has its name, and does nothing while there's none, so set the zones again if you switch to a layout that uses a name for something else.
 
+## Trim
+A **trim** straightens a rover that pulls to one side. It's a number from -0.25 to 0.25 that's added to a stick's x. A positive one steers to the right, forward or backward and for either hand. It shows in `tilt` at once, and doesn't move the knob.
+
+```stet
+// This rover curves to the left.
+controls.set_trim("drive", 0.1)
+controls.touch(1, 210.0, 250.0)
+controls.move(1, 210.0, 210.4)  // Half speed straight ahead now reads (0.1, 0.5).
+
+// A button's press nudges it. Clamp the sum, since a trim that's past either end is refused.
+controls.set_trim("drive", (controls.trim("drive") + 0.01).clamp(-0.25, 0.25))
+```
+
+**A trim only steers a stick that's being pushed.** One that's let go, stopped or in its dead zone still reads zero, so a parked rover stays still. If the sum is past full tilt, both axes shrink alike, so the trim still steers at full speed.
+
+A trim lasts until you set it again. Like a zone, it belongs to whichever stick has its name, and does nothing while there's none.
+
 ## Using `Controls`
 | Call | What it does |
 |-|-|
@@ -84,7 +101,8 @@ Zones and rests last until you set them again, even through `set_layout`. A zone
 | `cancel_all()` | Cancels every touch. |
 | `set_layout(layout)`, `set_screen(screen)`, `set_hand(hand)` | Change the layout, even while fingers are down. |
 | `set_zones(zones)`, `set_rests(rests)` | Replace all the zones, as a Map from controls' names, or all the rests. There are none at first. |
-| `tilt(name)` | A stick's value, with x rightward, **y upward** and a length of at most 1. It's zero if there's no such stick. |
+| `set_trim(name, trim)`, `trim(name)` | Replace one stick's trim, or ask what it is. It's 0 at first. |
+| `tilt(name)` | A stick's value, trim included, with x rightward, **y upward** and a length of at most 1. It's zero if there's no such stick. |
 | `take_changes()` | The presses and releases since the last call. They pile up until you take them. A release says why: `:lifted`, `:moved`, `:canceled` or `:layout_changed`. |
 | `is_down(:button(name))`, `is_down(:pad(name, :up))` | Whether it's down now. |
 | `owned_by(finger)` | The finger's control, or none. |
@@ -105,19 +123,21 @@ These hold after any sequence of calls.
 - **A finger keeps its stick** until its own touch ends, or the layout no longer has that stick. No other finger can own it meanwhile, and nothing that another finger does changes what it reads.
 - **Every press gets exactly one release.** Each button's changes go press, release, press, release, and `take_changes` gives each of them once, in order. A button is down just while a finger holds it, so once the fingers have lifted or been canceled, every press has had its release and every stick reads zero.
 - **A floating or dragged stick reads zero** at the moment that it's touched.
-- **Only a finger that lands or moves starts anything.** After a layout change, nothing is down that wasn't already, and each stick reads as it did or reads zero.
+- **Only a finger that lands or moves starts anything.** After a layout change, nothing is down that wasn't already, and each stick reads as it did or reads zero. A new trim can change a reading, but only of a stick that a thumb is pushing.
 - **A held stick that a layout change disturbs reads zero** for as long as that touch has it, through any moves and any later layouts. No touch or move stops a stick, so the next touch steers as usual.
 - **A layout change disturbs only what it changes.** A control that's the same in both layouts, whatever becomes of its zone, and stays in the same place, on a screen of the same width and height, keeps its fingers, reads as it did, and is neither released nor pressed. No finger goes on with a control's old size or settings.
-- **The layout, the zones, the rests, the screen and the hand each last** until they're set again, and the controls and their zones are always placed from the latest.
-- **A stick never reads past full tilt,** even by rounding. Its length, its squared length and the size of each axis are at most 1, and are never NaN.
+- **The layout, the zones, the rests, the trims, the screen and the hand each last** until they're set again, and the controls and their zones are always placed from the latest.
+- **A stick never reads past full tilt,** with any trim, even by rounding. Its length, its squared length and the size of each axis are at most 1, and are never NaN.
 - **A pad never presses two opposite directions,** and a four-way pad presses just one at a time.
 - **Changing hands mirrors the controls** across the usable glass, to within 0.0001 pixels, apart from those that opt out. Their heights, sizes and settings stay the same.
-- **Left is still left,** for either hand. After a touch or a move, neither axis of a stick reads away from the thumb, and unless the stick is stopped, each reads toward it once the thumb is 0.001 pixels past the dead zone along that axis. A pad presses a direction only if the thumb is on that side of its center. It does press it if the thumb is that far past the dead zone, and at least twice as far that way as sideways.
-- **A thumb in a dead zone starts nothing.** A stick reads zero there, and a pad presses no direction that wasn't down already.
+- **Left is still left,** for either hand. After a touch or a move, neither axis of a stick reads away from the thumb, and unless the stick is stopped, each reads toward it once the thumb is 0.001 pixels past the dead zone along that axis. The exception is a trim that's against the thumb, when x may read the trim's way, by no more than the trim. A pad presses a direction only if the thumb is on that side of its center. It does press it if the thumb is that far past the dead zone, and at least twice as far that way as sideways.
+- **A thumb in a dead zone starts nothing.** A stick reads zero there, whatever its trim, and a pad presses no direction that wasn't down already.
 - **A finger gets the topmost control that it lands on,** rim included, and never one that's under it there. If it's on none, it rests just when it's on a rest. Otherwise it gets the nearest in reach that has no zone, measured from the center in each control's own radii, and the later in a tie. Failing that, it gets the latest whose zone it's in. If its choice is another finger's stick or pad, it gets nothing.
 - **A resting finger owns nothing,** and rests until its own touch ends. Its landing and its moves press and steer nothing, and a thumb gets just the control that it would without it.
 - **A control with a zone is never got from outside both that zone and its face,** by a landing or by a roll.
 - **Setting zones or rests changes nothing that a finger owns,** that a stick reads or that is down, and reports no change.
+- **A trim is added to a pushed stick's x.** If the sum is past full tilt, the stick reads full tilt in the sum's direction, to within 1e-12 on each axis. A trim never speeds a rover up or reverses it, and with a trim of 0 the stick reads exactly what the thumb alone makes it.
+- **Setting a trim changes nothing that a finger owns,** that another stick reads or that is down. It reports no change, and ends no rolls.
 - **A thumb rolls** just when that same choice, made among the buttons of its group and ignoring rests, is under 85% as many radii away as its own, and no layout change has touched that group or its zones since it landed. No other move changes what a finger owns, and one that has landed doesn't roll without moving.
 - **A layout change causes no roll.** After a change and a move, a finger has no button but the one that it held, or the one that it would have rolled onto anyway.
 - **A release says why,** for a lift, a cancel, a move or a layout change, and none of those releases a button only to press it again.
@@ -127,7 +147,7 @@ The proofs take the claims of Stet's standard library as given, and stop at the 
 ## What's only tested
 - Where a control lies for the right hand, with its anchor, the insets and the edges. The proofs about aiming, rolling, mirroring and what a layout change disturbs start from that place.
 - Where a zone or a rest lies, for either hand, and the hints that give it. The proofs about zones and rests start from those rectangles.
-- How far a stick is tilted between zero and full, its exact angle, and how far an overshoot drags its center.
+- How far a thumb tilts a stick between zero and full, its exact angle, and how far an overshoot drags its center.
 - Just where a pad's sectors end, and how far a held direction lasts into the next sector or the dead zone.
 - That releases are reported before presses, and that a finger that lands twice releases as `:canceled`.
 - The shapes, and the default sizes and reaches.
@@ -135,4 +155,4 @@ The proofs take the claims of Stet's standard library as given, and stop at the 
 Besides examples, random sessions on random layouts are compared with tests/model.tests, a plain version that shares no code with the package. Nothing has been tried on a real touchscreen.
 
 ## What's checked as it runs
-A layout with a repeated name fails with `DuplicateName`. A position that's NaN, infinite or over a billion pixels away fails with `BadPosition`. A zone with an edge outside 0 to 1, or without a positive width and height, fails with `BadZone`, and a rest without them fails with `BadRest`. None of those failures changes anything. Other sizes have ranged types, so a negative diameter or a density of zero panics where it's written. Check one that comes from outside first, as in `thumbs.Density.of(x)`.
+A layout with a repeated name fails with `DuplicateName`. A position that's NaN, infinite or over a billion pixels away fails with `BadPosition`. A zone with an edge outside 0 to 1, or without a positive width and height, fails with `BadZone`, and a rest without them fails with `BadRest`. A trim that's NaN or outside -0.25 to 0.25 fails with `BadTrim`. None of those failures changes anything. Other sizes have ranged types, so a negative diameter or a density of zero panics where it's written. Check one that comes from outside first, as in `thumbs.Density.of(x)`.
