@@ -4,7 +4,10 @@ pub module
 
 import vectors { Vec2, vec2 }
 import ./src/geometry { Coordinate, Point, is_inside, is_possible, is_zero }
-import ./src/grip { Grip, covers, group_of, is_aimed_at, is_on_face, rolls_by_the_rule, target }
+import ./src/grip {
+  Grip, covers, each_group_equals_itself, group_of, is_aimed_at, is_on_face, rolls_by_the_rule,
+  target,
+}
 import ./src/layout { Placed, has_unique_names, place_on }
 import ./src/pad as pads
 import ./src/presses { Presses, with_no_differences_nothing_is_reported }
@@ -431,6 +434,7 @@ pub fn Controls.lift(edit self, finger: Int) {
   claim @reports(old self, :lifted)
 
   @let_go(finger, :lifted)
+  proof each_group_equals_itself(@placed)  // This saves a long search.
 }
 
 // The system took the touch away, as it does for one of its own gestures.
@@ -440,6 +444,7 @@ pub fn Controls.cancel(edit self, finger: Int) {
   claim @reports(old self, :canceled)
 
   @let_go(finger, :canceled)
+  proof each_group_equals_itself(@placed)  // This saves a long search.
 }
 
 // Call this when the app loses the focus, since it may never hear that the fingers lifted.

@@ -11,6 +11,15 @@ proof fn equal_layouts_have_equal_groups(one: [Placed], other: [Placed], held: P
   }
 }
 
+// This needs a proof, since a NaN isn't equal to itself.
+pub proof fn each_group_equals_itself(controls: [Placed]) {
+  require controls == controls
+
+  claim every held: Placed { group_of(controls, held) == group_of(controls, held) } by {
+    equal_layouts_have_equal_groups(controls, controls, held)
+  }
+}
+
 // A roll depends on nothing but the thumb and its group.
 pub proof fn equal_groups_roll_alike(
   one: [Placed],
