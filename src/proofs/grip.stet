@@ -15,9 +15,7 @@ proof fn equal_layouts_have_equal_groups(one: [Placed], other: [Placed], held: P
 pub proof fn each_group_equals_itself(controls: [Placed]) {
   require controls == controls
 
-  claim every held: Placed { group_of(controls, held) == group_of(controls, held) } by {
-    equal_layouts_have_equal_groups(controls, controls, held)
-  }
+  claim every held: Placed { group_of(controls, held) == group_of(controls, held) }
 }
 
 // A roll depends on nothing but the thumb and its group.
