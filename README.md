@@ -116,41 +116,56 @@ Adding, removing, changing or moving a zone or a rest disturbs no control, so yo
 
 Once a layout change adds, removes, disturbs or reorders any buttons of a finger's group, or adds, removes, changes or moves one of their zones, **that finger rolls no more until it lands again,** so a button can't fire by appearing beside it. Its own button stays down, unless the change disturbed that one. NOTES.md has the finer rules.
 
-If a half turn of the phone leaves your `Screen` the same, call `cancel_all()`. The package can't see that turn, and would take it for a thumb that had jumped across the glass.
+Call `cancel_all()` on every half turn of the phone, even if you also set new insets. The width and height stay the same, so the package can't see that turn, and may take it for a thumb that has jumped across the glass.
 
 ## What's proved
 These hold after any sequence of calls.
-- **A finger keeps its stick** until its own touch ends, or the layout no longer has that stick. No other finger can own it meanwhile, and nothing that another finger does changes what it reads.
-- **Every press gets exactly one release.** Each button's changes go press, release, press, release, and `take_changes` gives each of them once, in order. A button is down just while a finger holds it, so once the fingers have lifted or been canceled, every press has had its release and every stick reads zero.
-- **A floating or dragged stick reads zero** at the moment that it's touched.
-- **Only a finger that lands or moves starts anything.** After a layout change, nothing is down that wasn't already, and each stick reads as it did or reads zero. A new trim can change a reading, but only of a stick that a thumb is pushing.
-- **A held stick that a layout change disturbs reads zero** for as long as that touch has it, through any moves and any later layouts. No touch or move stops a stick, so the next touch steers as usual.
-- **A layout change disturbs only what it changes.** A control that's the same in both layouts, whatever becomes of its zone, and stays in the same place, on a screen of the same width and height, keeps its fingers, reads as it did, and is neither released nor pressed. No finger goes on with a control's old size or settings.
-- **The layout, the zones, the rests, the trims, the screen and the hand each last** until they're set again, and the controls and their zones are always placed from the latest.
-- **A stick never reads past full tilt,** with any trim, even by rounding. Its length, its squared length and the size of each axis are at most 1, and are never NaN.
-- **A pad never presses two opposite directions,** and a four-way pad presses just one at a time.
-- **Changing hands mirrors the controls** across the usable glass, to within 0.0001 pixels, apart from those that opt out. Their heights, sizes and settings stay the same.
-- **Left is still left,** for either hand. After a touch or a move, neither axis of a stick reads away from the thumb, and unless the stick is stopped, each reads toward it once the thumb is 0.001 pixels past the dead zone along that axis. The exception is a trim that's against the thumb, when x may read the trim's way, by no more than the trim. A pad presses a direction only if the thumb is on that side of its center. It does press it if the thumb is that far past the dead zone, and at least twice as far that way as sideways.
-- **A thumb in a dead zone starts nothing.** A stick reads zero there, whatever its trim, and a pad presses no direction that wasn't down already.
-- **A finger gets the topmost control that it lands on,** rim included, and never one that's under it there. If it's on none, it rests just when it's on a rest. Otherwise it gets the nearest in reach that has no zone, measured from the center in each control's own radii, and the later in a tie. Failing that, it gets the latest whose zone it's in. If its choice is another finger's stick or pad, it gets nothing.
-- **A resting finger owns nothing,** and rests until its own touch ends. Its landing and its moves press and steer nothing, and a thumb gets just the control that it would without it.
-- **A control with a zone is never got from outside both that zone and its face,** by a landing or by a roll.
-- **Setting zones or rests changes nothing that a finger owns,** that a stick reads or that is down, and reports no change.
-- **A trim is added to a pushed stick's x.** If the sum is past full tilt, the stick reads full tilt in the sum's direction, to within 1e-12 on each axis. A trim never speeds a rover up or reverses it, and with a trim of 0 the stick reads exactly what the thumb alone makes it.
-- **Setting a trim changes nothing that a finger owns,** that another stick reads or that is down. It reports no change, and ends no rolls.
-- **A thumb rolls** just when that same choice, made among the buttons of its group and ignoring rests, is under 85% as many radii away as its own, and no layout change has touched that group or its zones since it landed. No other move changes what a finger owns, and one that has landed doesn't roll without moving.
-- **A layout change causes no roll.** After a change and a move, a finger has no button but the one that it held, or the one that it would have rolled onto anyway.
-- **A release says why,** for a lift, a cancel, a move or a layout change, and none of those releases a button only to press it again.
 
-The proofs take the claims of Stet's standard library as given, and stop at the package's methods. They can't tell whether your app passes on every lift.
+### Pressing and letting go
+- **Every press gets exactly one release.** Each button's changes go press, release, press, release, and `take_changes` gives each of them once, in order.
+- **Letting go stops everything.** A button is down only while a finger holds it. Once every finger has lifted or been canceled, each press has had its release and each stick reads zero.
+- **A release says why:** a lift, a cancel, a move or a layout change. None of those releases a button only to press it again.
+- **Only a finger that lands or moves presses a button or pushes a stick.**
+
+### Which control a finger gets
+- **A landing follows the four steps under "Zones and rests",** so it never gets a control that's under the face that it's on. "Nearest" is measured from the center in each control's own radii, and the later wins a tie. If the choice is another finger's stick or pad, it gets nothing.
+- **A finger keeps its stick** until its own touch ends, or the layout no longer has that stick. No other finger can take it or change what it reads.
+- **A resting finger owns, presses and steers nothing,** and rests until its own touch ends. A thumb gets the same control as it would without that finger.
+- **A control with a zone is only got from inside that zone or on its face,** whether by a landing or a roll.
+- **A thumb rolls when another button of its group is clearly nearer,** unless a layout change has ended its rolls. That's the button that a landing would choose from the group, ignoring rests, if it's under 85% as many radii away as the held one. No other move changes what a finger owns, and a thumb that has landed doesn't roll without moving.
+
+### Sticks and pads
+- **A floating or dragged stick reads zero** at the moment that it's touched.
+- **A thumb in a dead zone starts nothing.** A stick reads zero there, whatever its trim, and a pad presses no new direction.
+- **A stick never reads past full tilt,** with any trim, even by rounding. It never reads NaN.
+- **Left is still left on a stick,** for either hand. Before the trim is added, neither axis reads away from the thumb. Unless the stick is stopped, each reads toward the thumb once that's 0.001 pixels past the dead zone along that axis.
+- **Left is still left on a pad.** It presses a direction only if the thumb is on that side of its center. It always does if the thumb is 0.001 pixels past the dead zone that way, and at least twice as far that way as sideways.
+- **A pad never presses two opposite directions,** and a four-way pad presses just one at a time.
+
+### Trims
+- **A trim is added to a pushed stick's x.** If the sum is past full tilt, the stick reads full tilt in the sum's direction, to within 1e-12 on each axis.
+- **A trim never moves a stick that the thumb isn't pushing, and never strengthens or reverses y.** It can strengthen or reverse x, so a rover that mixes x into its wheel speeds may turn a wheel faster.
+- **With a trim of 0,** a stick reads exactly what the thumb alone makes it.
+- **Setting a trim disturbs nothing else.** Fingers keep their controls and their rolls, other sticks read as they did, and nothing is pressed or released.
+
+### Layout changes
+- **The layout, the zones, the rests, the trims, the screen and the hand each last** until they're set again. Controls and zones are always placed from the latest, and no finger goes on with a control's old size or settings.
+- **A layout change starts nothing.** Nothing is down that wasn't already, and each stick reads as it did or reads zero. At its next move, a thumb rolls onto no button that it wouldn't have anyway.
+- **A control that's left as it was isn't disturbed,** if the screen keeps its width and height. It keeps its fingers, reads as it did, and is neither released nor pressed. This is proved only if its position in pixels comes out exactly the same. Rounding can break that, so a new inset sometimes disturbs a control that it shouldn't move, mostly for the left hand. REVIEWS.md has that bug.
+- **A held stick that's disturbed reads zero** for as long as that touch has it, through any moves and later layouts. The next touch steers as usual.
+- **A change to a thumb's group, or to that group's zones, ends its rolls** until it lands again.
+- **Setting zones or rests disturbs no control.** Fingers keep their controls, sticks read as they did, and nothing is pressed or released.
+- **Changing hands mirrors the controls** across the usable glass, to within 0.0001 pixels, apart from those that opt out. Their heights, sizes and settings stay the same.
+
+The proofs take the claims of Stet's standard library as given, and stop at the package's methods. They can't tell whether your app passes on every lift, or whether the phone has turned under a still thumb.
 
 ## What's only tested
-- Where a control lies for the right hand, with its anchor, the insets and the edges. The proofs about aiming, rolling, mirroring and what a layout change disturbs start from that place.
-- Where a zone or a rest lies, for either hand, and the hints that give it. The proofs about zones and rests start from those rectangles.
-- How far a thumb tilts a stick between zero and full, its exact angle, and how far an overshoot drags its center.
+- Turning your layout into pixels: each control's size, its reach and its place for the right hand, and where a zone or a rest lies for either hand. **The proofs start from those circles and rectangles.**
+- That `stick`, `pad` and `button` pass on your options, and their defaults.
+- How far a thumb tilts a stick between zero and full, its exact angle, and how far an overshoot drags its center. The proofs measure the thumb from wherever that center has got to.
 - Just where a pad's sectors end, and how far a held direction lasts into the next sector or the dead zone.
 - That releases are reported before presses, and that a finger that lands twice releases as `:canceled`.
-- The shapes, and the default sizes and reaches.
+- The shapes, and the hints for zones and rests.
 
 Besides examples, random sessions on random layouts are compared with tests/model.tests, a plain version that shares no code with the package. Nothing has been tried on a real touchscreen.
 
