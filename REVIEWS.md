@@ -39,3 +39,35 @@ All of it was from a separate program that added the package with `stet add`.
 - Two roundings seem harmless. A landing at x = 462 misses `Zone { left: 0.55 }`, whose edge comes out a hair further. The README's nudges, up to the limit and back, leave a trim that prints as -0.00.
 
 Nothing was tried on a real touchscreen.
+
+## 2027-01-09, second review, at a4307de
+One small bug was found, and the inset bug above is still there. Cases use the same layout and screen as above, unless they say otherwise.
+
+### Bug: changing hands ends a thumb's rolls in a group that it doesn't move
+The screen is 844 by 390. The layout is two buttons in one group, both anchored at `:bottom` with an `x` of 0: "up" with a `y` of 30, so at (422, 210), and "down" with a `y` of 12, so at (422, 318). Up has `Zone { left: 0.3, right: 0.7 }`, which is its own mirror image.
+
+- **Input:** `touch(1, 422, 318)` presses down. Then `set_hand(:left)` and `move(1, 422, 210)`.
+- **Right answer:** down is released as `:moved`, and up is pressed. Neither button nor the zone has moved, and NOTES.md says that "a change that leaves the group as it was doesn't affect rolls". It does roll without the `set_hand`, or on a screen 840 wide.
+- **What it did:** down stays down with the thumb on the middle of up, and no change is reported. The player has to lift and land again.
+
+It happened in 30 of 72 pairs of a common width and a centered zone. It needs a change of hands in mid-press, so few will meet it. It needs no inset, so check it separately from the bug above.
+
+### For the owner to decide
+These follow the written rules, but could hurt a user. The worst is first.
+1. **On a square screen, a quarter turn can drive the rover flat out.** On 600 by 600, a thumb lands at (144, 480) and keeps still. The device turns, the app sets the same `Screen`, and that thumb is now at (120, 144). Drive reads (-0.07, 1.00). README.md asks for `cancel_all()` only on a half turn. Should it ask on every turn?
+2. **A thumb can't roll onto a small button in the middle of a large one.** With a 10 mm button on a 30 mm one, both at the center and in one group, land on the small one, slide out to (451, 195) and come back to (420, 195). The large one stays down, though the thumb is on the very center of the small one, which is drawn on top.
+3. **The README's own rest doesn't keep the heel off the stick.** With its zone and rest, a heel at (110, 320) is on both the rest and drive's face, so it takes the stick. The thumb then gets nothing, and a 5 mm slip of the heel reverses the rover at 0.35. The README says to keep faces away from the heel, but callers will copy the example.
+4. **An inset can hide one button wholly under another.** Take two that are 10 mm in from the right, and 40 and 55 mm up. A bottom inset of 200, as from a keyboard, moves both to (780, 39), where a landing gets only the later.
+5. **A stray finger by a button swallows its taps.** A finger at (800, 325), 3 mm off lamp's rim, holds lamp. Another finger's taps on lamp then report nothing.
+6. **A stick that has floated away still blocks the button that it uncovers.** On 390 by 840, with drive last in the layout, land at (144, 720) and drag to (144, 500). A second finger at (190, 765) is on horn, with nothing drawn over it, and gets nothing.
+
+### What was tried
+All of it was outside the project, in copies of it or in callers that added it with `stet add`.
+- 20,000 sessions of 150 calls were compared with a new model that places controls in exact fractions, on real devices' sizes and densities. The project's own model has only round numbers. Owners, rests, readings and changes agreed except in 92 sessions. One of those was the new bug. The rest were for the left hand, at or after a `set_screen`, and the six that were looked at were the inset bug.
+- Ten million frames that each set the layout, screen, hand and zones, with a new id for each touch, took 21 s. Memory stayed under 14 MB, and every press had its release.
+- A session of 20,000 frames gave the same totals, to the last digit, in an optimized build, a development build and a web page's test.
+- The tests and the demo from before zones, and from before trims, pass unchanged against today's package.
+- `stet release` passes, and so does `stet prove deps` in a caller.
+- Each of the five failures has a plain message, and a size that's out of range panics in the caller's code.
+
+Nothing was tried on a real touchscreen, or with a browser's touch events, since there was no browser to run.
