@@ -223,6 +223,7 @@ pub fn Controls.set_layout(edit self, controls: [Control]) fails DuplicateName {
 pub fn Controls.set_screen(edit self, screen: Screen) {
   claim identical(@screen, screen)
   claim @reports(old self, :layout_changed)
+  claim @spares_unmoved_groups(old self)
 
   @rearrange(@controls, @zones, screen, @hand)
 }
@@ -230,6 +231,7 @@ pub fn Controls.set_screen(edit self, screen: Screen) {
 pub fn Controls.set_hand(edit self, hand: Hand) {
   claim @hand == hand
   claim @reports(old self, :layout_changed)
+  claim @spares_unmoved_groups(old self)
 
   @rearrange(@controls, @zones, @screen, hand)
 }
@@ -662,12 +664,13 @@ spec fn Controls.starts_nothing(self, before: Controls) -> Bool {
     }
 }
 
-// Whether the control is in both layouts, and lies just as it did on glass of the same size.
+// Whether the control is in both layouts, on glass of the same size, and its place is now where it
+// lay, to within rounding.
 internal spec fn Controls.has_unchanged(self, before: Controls, control: Control) -> Bool {
   @has(control)
     and before.has(control)
     and @has_same_glass(before)
-    and place_on(@screen, @hand, control) == place_on(before.screen, before.hand, control)
+    and any was in before.placed { was.is_left_by(place_on(@screen, @hand, control)) }
 }
 
 spec fn Controls.has_same_glass(self, before: Controls) -> Bool {
@@ -742,6 +745,24 @@ spec fn Controls.ends_rolls_in_changed_groups(self, before: Controls) -> Bool {
           and was.hold is :button(true)
           and group_of(@placed, held.control) == group_of(before.placed, held.control))
     }
+  }
+}
+
+// Whether each thumb that could roll still can, if a new screen or hand has left the buttons of its
+// group where they lay, and their zones too.
+spec fn Controls.spares_unmoved_groups(self, before: Controls) -> Bool {
+  every finger, was in before.grips {
+    if was.hold is :button(true) and @has_unmoved(before, was.control.kind) {
+      @grips.get(finger) is some(now) and now.hold is :button(true)
+    }
+  }
+}
+
+spec fn Controls.has_unmoved(self, before: Controls, kind: Kind) -> Bool {
+  @has_same_glass(before) and every i, control in before.controls {
+    fresh = place_on(@screen, @hand, control, @zones.get(control.name))
+    control.kind != kind
+      or (before.placed[i].is_left_by(fresh) and before.placed[i].zone == fresh.zone)
   }
 }
 

@@ -33,6 +33,11 @@ pub spec fn is_inside(area: Rectangle, point: Point) -> Bool {
   area.left <= point.x and point.x <= area.right and area.top <= point.y and point.y <= area.bottom
 }
 
+// Whether two positions are the same, to within far more than rounding and far less than is seen.
+pub spec fn is_same_spot(a: Point, b: Point) -> Bool {
+  (a.x - b.x).abs() <= 3e-4 and (a.y - b.y).abs() <= 3e-4
+}
+
 pub spec fn is_possible(x: F64, y: F64) -> Bool { x.abs() <= 1e9 and y.abs() <= 1e9 }
 
 // These bounds follow from the ranges of the sizes, and rule out a NaN or an infinity.

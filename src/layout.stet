@@ -1,6 +1,6 @@
 // What the developer lays out in millimeters, and where that falls on a screen in pixels.
 import vectors { vec2 }
-import ./geometry { Circle, Rectangle }
+import ./geometry { Circle, Rectangle, is_same_spot }
 import ./pad { Pad }
 import ./stick { Stick }
 
@@ -181,4 +181,13 @@ pub spec fn has_unique_names(controls: [Control]) -> Bool {
 // A zone equals itself unless it holds a NaN.
 pub spec fn Placed.is_in_range(self) -> Bool {
   @circle.is_in_range() and 0.0 <= @reach <= 2e9 and @zone == @zone
+}
+
+// Whether a control that's placed afresh is just as it lay, apart from rounding and its zone.
+pub spec fn Placed.is_left_by(self, fresh: Placed) -> Bool {
+  @name == fresh.name
+    and @kind == fresh.kind
+    and @circle.radius == fresh.circle.radius
+    and @reach == fresh.reach
+    and is_same_spot(@circle.center, fresh.circle.center)
 }

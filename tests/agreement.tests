@@ -5,7 +5,7 @@ import thumbs {
   Place, Rest, Screen, Stick, Ways, Zone, ZoneHint,
 }
 import vectors { Vec2, vec2 }
-import ./helpers { is_near }
+import ./helpers { is_near, one_of }
 import ./model { Model }
 
 const names = ["a", "b", "c", "d", "e", "f"]
@@ -39,8 +39,6 @@ const zones = [
   Zone { left: 0.25, right: 0.75 },
   Zone { left: 0.125, top: 0.5, right: 0.5, bottom: 0.75 },
 ]
-
-fn one_of<T: Copy>(edit rng: Rng, choices: [T]) -> T { choices[rng.below(choices.size)] }
 
 fn any_place(edit rng: Rng) -> Place {
   Place {

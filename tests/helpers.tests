@@ -1,3 +1,4 @@
+import random { Rng }
 import thumbs { Controls, Place, Screen, Zone }
 import vectors { Vec2 }
 
@@ -40,3 +41,5 @@ pub fn got_at(take controls: Controls, x: F64, y: F64) -> Text? {
 pub fn is_near(tilt: Vec2<F64>, x: F64, y: F64) -> Bool {
   tilt.x.is_near(x, 1e-9) and tilt.y.is_near(y, 1e-9)
 }
+
+pub fn one_of<T: Copy>(edit rng: Rng, choices: [T]) -> T { choices[rng.below(choices.size)] }

@@ -184,7 +184,7 @@ fn Model.group_of(self, control: Control) -> List<Control> {
 fn Model.is_undisturbed(self, was: Control, after: Model, now: Control) -> Bool {
   (after.screen.width, after.screen.height) == (@screen.width, @screen.height)
     and after.radius(now) == @radius(was)
-    and after.home(now) == @home(was)
+    and (after.home(now) - @home(was)).length() < 0.01
     and Control { ..now, place: was.place } == was
 }
 

@@ -1,6 +1,10 @@
 // Insets and changes of hands, on screens whose numbers aren't round.
-import thumbs { Button, Controls, Insets, Place, Screen }
-import ./helpers { is_near, real_phone, rover }
+import random { Rng }
+import thumbs {
+  Anchor, Button, Control, Controls, Density, Hand, Insets, Kind, Pad, Place, Screen, Stick,
+}
+import vectors { Vec2, vec2 }
+import ./helpers { is_near, one_of, real_phone, rover }
 
 const horn = Button.button("horn")
 const lamp = Button.button("lamp")
@@ -49,4 +53,170 @@ test "neither equal insets nor a change of hands stops a centered stick" {
   expect is_near(controls.tilt("drive"), 0.0, 1.0)
   controls.set_hand(:left)
   expect is_near(controls.tilt("drive"), 0.0, 1.0)
+}
+
+// The drawn cases count whole pixels of the device, so they can tell exactly what has moved. The
+// package is given lengths in a larger or a smaller unit, which rounds them.
+data Device { width: Int, height: Int, unit: F64, density: Density }
+data Setting { left: Int, top: Int, right: Int, bottom: Int, hand: Hand }
+data Spot { anchor: Anchor, x: Int, y: Int, is_mirrored: Bool }
+
+const radius = 60
+
+fn any_device(edit rng: Rng) -> Device {
+  Device {
+    width: 2 * (100 + rng.below(1400)),
+    height: 2 * (100 + rng.below(1400)),
+    // The last makes a screen nearly a billion pixels wide.
+    unit: one_of(edit rng, [1.0, 2.625, 2.75, 3.0, 3.5, 99.0, 3.1e-6]),
+    density: 6.0 + F64(rng.below(10)) / 10.0,
+  }
+}
+
+// It often grows two opposite insets alike, or only one of them, or none.
+fn any_change(edit rng: Rng, from: Setting) -> Setting {
+  growths = [0, 0, 0, 1 + rng.below(150)]
+  (left, top) = (one_of(edit rng, growths), one_of(edit rng, growths))
+  Setting {
+    left: from.left + left,
+    top: from.top + top,
+    right: from.right + one_of(edit rng, [left, growths[3], 0]),
+    bottom: from.bottom + one_of(edit rng, [top, 0]),
+    hand: one_of(edit rng, [from.hand, one_of(edit rng, Hand.all)]),
+  }
+}
+
+fn any_spot(edit rng: Rng, device: Device) -> Spot {
+  Spot {
+    anchor: one_of(edit rng, Anchor.all),
+    x: one_of(edit rng, [0, device.width / 2, rng.below(600)]),
+    y: one_of(edit rng, [0, rng.below(600)]),
+    is_mirrored: rng.below(4) != 0,
+  }
+}
+
+// A thumb's control is "a". Its group also has "b".
+data Case { device: Device, before: Setting, after: Setting, a: Spot, b: Spot }
+
+fn any_case(edit rng: Rng) -> Case {
+  device = any_device(edit rng)
+  bare = Setting { left: 0, top: 0, right: 0, bottom: 0, hand: one_of(edit rng, Hand.all) }
+  before = any_change(edit rng, bare)
+  after = any_change(edit rng, before)
+  Case { device, before, after, a: any_spot(edit rng, device), b: any_spot(edit rng, device) }
+}
+
+// A center in halves of the device's pixels.
+fn Case.center(self, spot: Spot, setting: Setting) -> (Int, Int) {
+  (left, right) = (setting.left, @device.width - setting.right)
+  (top, bottom) = (setting.top, @device.height - setting.bottom)
+  name = spot.anchor.name
+  x = halves_along(left, right, name.contains("left"), name.contains("right"), spot.x)
+  y = halves_along(top, bottom, name.contains("top"), name.contains("bottom"), spot.y)
+  (if setting.hand == :left and spot.is_mirrored { 2 * (left + right) - x } else { x }, y)
+}
+
+fn halves_along(low: Int, high: Int, is_low: Bool, is_high: Bool, inward: Int) -> Int {
+  if high - low < 2 * radius { return low + high }
+  wanted = if is_low {
+    2 * (low + inward)
+  } else if is_high {
+    2 * (high - inward)
+  } else {
+    low + high + 2 * inward
+  }
+
+  wanted.clamp(2 * (low + radius), 2 * (high - radius))
+}
+
+// Whether neither the new insets nor the new hand, which is set after them, moves this spot.
+fn Case.stays(self, spot: Spot) -> Bool {
+  between = Setting { ..@after, hand: @before.hand }
+  @center(spot, @before) == @center(spot, between)
+    and @center(spot, between) == @center(spot, @after)
+}
+
+fn Case.pixels(self, length: Int) -> F64 { F64(length) / @device.unit }
+
+// No length can be over a million millimeters, so the largest screens are denser.
+fn Case.density(self) -> Density {
+  @device.density * if @device.unit < 1.0 { 100.0 } else { 1.0 }
+}
+
+fn Case.point(self, spot: Spot, setting: Setting) -> Vec2<F64> {
+  (x, y) = @center(spot, setting)
+  vec2(@pixels(x), @pixels(y)) / 2.0
+}
+
+fn Case.screen(self, setting: Setting) -> Screen {
+  insets = Insets {
+    left: @pixels(setting.left),
+    top: @pixels(setting.top),
+    right: @pixels(setting.right),
+    bottom: @pixels(setting.bottom),
+  }
+
+  Screen {
+    width: @pixels(@device.width),
+    height: @pixels(@device.height),
+    pixels_per_mm: @density(),
+    insets,
+  }
+}
+
+fn Case.control(self, name: Str, kind: Kind, spot: Spot) -> Control {
+  (x, y) = (@pixels(spot.x) / @density(), @pixels(spot.y) / @density())
+  place = Place { anchor: spot.anchor, x, y, is_mirrored: spot.is_mirrored }
+  Control { name, kind, place, diameter: @pixels(2 * radius) / @density(), reach: 0.0 }
+}
+
+// Finger 1 is on "a", halfway from its center to its right rim.
+fn Case.holding(self, layout: [Control]) -> Controls {
+  var controls = Controls(layout, @screen(@before), @before.hand)
+  at = @point(@a, @before)
+  controls.touch(1, at.x + @pixels(radius / 2), at.y)
+  expect controls.owned_by(1) == "a"
+  controls
+}
+
+fn Case.change(self, edit controls: Controls) {
+  controls.set_screen(@screen(@after))
+  controls.set_hand(@after.hand)
+}
+
+test "an inset or a change of hands disturbs a control just if it moves it" (seed: u32) {
+  var rng = random.new(seed)
+  stick = Kind.stick(Stick { centering: :fixed, dead_zone: 0.1 })
+  pad = Kind.pad(Pad { ways: :four, dead_zone: 0.1 })
+  for _ in 0..30 {
+    case = any_case(edit rng)
+    kind = one_of(edit rng, [stick, pad, Kind.button(none)])
+    var controls = case.holding([case.control("a", kind, case.a)])
+    tilt = controls.tilt("a")
+    presses = controls.take_changes()
+    expect tilt.x > 0.0 or presses.size == 1
+    case.change(edit controls)
+    if case.stays(case.a) {
+      expect controls.owned_by(1) == "a" and controls.tilt("a") == tilt
+      expect controls.take_changes().is_empty()
+    } else {
+      expect controls.tilt("a") == vec2(0.0, 0.0) and controls.take_changes().size == presses.size
+    }
+  }
+}
+
+test "an inset or a change of hands ends a thumb's rolls just if it moves its group" (seed: u32) {
+  var rng = random.new(seed)
+  kind = Kind.button("face")
+  for _ in 0..30 {
+    case = any_case(edit rng)
+    var controls = case.holding([case.control("b", kind, case.b), case.control("a", kind, case.a)])
+    case.change(edit controls)
+    to = case.point(case.b, case.after)
+
+    // Where they overlap, "a" is on top.
+    if (to - case.point(case.a, case.after)).length() < case.pixels(radius + 1) { continue }
+    controls.move(1, to.x, to.y)
+    expect controls.is_down(:button("b")) == (case.stays(case.a) and case.stays(case.b))
+  }
 }
