@@ -21,6 +21,7 @@
 14. Changing only zones and rests never changes what my stick reads or what is down.
 15. A stick whose trim is 0 reads exactly as it would if there were no trims.
 16. Setting a trim never takes a control from my finger, presses or releases anything, or changes what another stick reads.
+17. An inset or a change of hands that leaves my control and its group where they were never stops my stick, releases my button or ends my rolls.
 
 ## Other rules
 - A finger gets its control when it lands. One that lands on bare glass gets nothing that it later passes over.

@@ -4,7 +4,8 @@ import ./src/layout { place_on }
 import ./src/presses { ends_pressed, takes_turns }
 import ./src/geometry { is_zero }
 import ./thumbs {
-  Button, Control, Controls, Hand, Rest, Screen, Zone, what_is_held_alike_reads_alike,
+  Button, Control, Controls, Hand, Rest, Screen, Zone, what_is_held_alike_has_barely_moved,
+  what_is_held_alike_reads_alike,
 }
 
 // In all the changes that a caller has taken or has yet to take, each button's presses and releases
@@ -144,6 +145,26 @@ pub fn an_unchanged_control_isnt_disturbed(
   proof what_is_held_alike_reads_alike(controls, old controls, control.name)
 }
 
+// A control whose place moves by a thousandth of a pixel, across or down, is disturbed.
+pub fn a_moved_control_is_disturbed(
+  edit controls: Controls,
+  rearrangement: Rearrangement,
+  control: Control,
+  finger: Int,
+) {
+  claim if has_moved(controls, old controls, control) {
+    controls.owned_by(finger) != control.name or controls.has_stopped_stick(finger)
+  }
+
+  rearrange(edit controls, rearrangement)
+  proof what_is_held_alike_has_barely_moved(controls, old controls, control, finger)
+}
+
+spec fn has_moved(now: Controls, before: Controls, control: Control) -> Bool {
+  shift = now.place_of(control).circle.center - before.place_of(control).circle.center
+  now.has(control) and before.has(control) and (shift.x.abs() >= 1e-3 or shift.y.abs() >= 1e-3)
+}
+
 spec fn is_part_of(button: Button, control: Control) -> Bool {
   match button {
     :button(name) | :pad(name, _) => name == control.name
@@ -171,7 +192,8 @@ pub fn a_layout_change_causes_no_roll(
 }
 
 // For the left hand, a control is as far from the usable glass's left edge as it was from its right
-// edge, and nothing else about it changes. Controls claims that each one lies where this puts it.
+// edge, and nothing else about it changes. Controls claims that each one lies where this puts it,
+// to within rounding.
 pub proof fn the_left_hand_gets_the_mirror_image(screen: Screen, control: Control) {
   spec right = place_on(screen, :right, control)
   spec left = place_on(screen, :left, control)

@@ -3,12 +3,14 @@
 pub module
 
 import vectors { Vec2, vec2 }
-import ./src/geometry { Coordinate, Point, is_inside, is_possible, is_zero }
-import ./src/grip {
-  Grip, covers, each_group_equals_itself, group_of, is_aimed_at, is_on_face, rolls_by_the_rule,
-  target,
+import ./src/geometry {
+  Coordinate, Point, is_inside, is_possible, is_same_spot, is_zero, near_one_spot_is_near,
 }
-import ./src/layout { Placed, has_unique_names, place_on }
+import ./src/grip {
+  Grip, covers, each_group_equals_itself, group_of, is_aimed_at, is_on_face,
+  only_its_own_buttons_change_a_group, rolls_by_the_rule, target,
+}
+import ./src/layout { Placed, has_unique_names, place_on, steadied }
 import ./src/pad as pads
 import ./src/presses { Presses, with_no_differences_nothing_is_reported }
 import ./src/shapes { shapes_of }
@@ -146,9 +148,9 @@ pub type Controls {
     @placed[i].name == control.name and identical(@placed[i].kind, control.kind)
   }
   claim are_valid(@zones) and have_sizes(@rests)
-  // Each control lies where today's screen and hand put it, with today's zone.
+  // Each control lies where today's screen and hand put it, to within rounding, with today's zone.
   claim every i, control in @controls {
-    identical(@placed[i], place_on(@screen, @hand, control, @zones.get(control.name)))
+    @placed[i].lies_at(place_on(@screen, @hand, control, @zones.get(control.name)))
   }
   claim every control in @placed { control.is_in_range() }
   // A finger never works a control by an earlier layout's size or settings.
@@ -204,13 +206,15 @@ pub fn Controls.new(controls: [Control], screen: Screen, hand: Hand = :right) ->
 
   check_names(controls)
   placed = controls.map(control => place_on(screen, hand, control))
+  prove every control in placed { control.lies_at(control) }
   Controls { controls, screen, hand, placed }
 }
 
 // These three can be called at any time, even on every frame. A control that stays just as it was,
 // on a screen of the same width and height, isn't disturbed. Any other button or pad is released,
 // and its finger then owns nothing. Any other stick stays with its finger, and reads zero until
-// that touch ends. A finger whose group of buttons has changed in any way rolls no more.
+// that touch ends. A finger whose group of buttons has changed in any way rolls no more. A move of
+// less than 0.001 pixels can go unnoticed.
 pub fn Controls.set_layout(edit self, controls: [Control]) fails DuplicateName {
   claim succeeds == has_unique_names(controls)
   claim if succeeds { identical(@controls, controls) } else { identical(self, old self) }
@@ -226,6 +230,7 @@ pub fn Controls.set_screen(edit self, screen: Screen) {
   claim @spares_unmoved_groups(old self)
 
   @rearrange(@controls, @zones, screen, @hand)
+  proof unmoved_groups_are_spared(self, old self)
 }
 
 pub fn Controls.set_hand(edit self, hand: Hand) {
@@ -234,6 +239,7 @@ pub fn Controls.set_hand(edit self, hand: Hand) {
   claim @spares_unmoved_groups(old self)
 
   @rearrange(@controls, @zones, @screen, hand)
+  proof unmoved_groups_are_spared(self, old self)
 }
 
 // Replaces all the zones, which are keyed by their controls' names. One whose name isn't in the
@@ -301,8 +307,25 @@ fn Controls.rearrange(
 ) {
   proved require has_unique_names(controls), are_valid(zones)
 
+  claim @spares_the_unchanged(old self)
+
   is_same_glass = screen.width == @screen.width and screen.height == @screen.height
-  placed = controls.map(control => place_on(screen, hand, control, zones.get(control.name)))
+  placed = List.filled_by(controls.size, at => {
+    steadied(place_on(screen, hand, controls[at], zones.get(controls[at].name)), @placed, at)
+  })
+
+  prove every i, control in controls {
+    every was in @placed {
+      if was.is_left_by(place_on(screen, hand, control, zones.get(control.name))) {
+        placed[i].is_like(was)
+      }
+    }
+  }
+
+  prove every _, held in @grips {
+    every was in @placed { was.name != held.control.name or was == held.control }
+  }
+
   @grips = carried_over(@grips, @placed, placed, is_same_glass)
   @placed = placed
   @controls = controls
@@ -664,13 +687,18 @@ spec fn Controls.starts_nothing(self, before: Controls) -> Bool {
     }
 }
 
+// Where today's screen, hand and zones would put a control that was placed afresh.
+internal spec fn Controls.place_of(self, control: Control) -> Placed {
+  place_on(@screen, @hand, control, @zones.get(control.name))
+}
+
 // Whether the control is in both layouts, on glass of the same size, and its place is now where it
 // lay, to within rounding.
 internal spec fn Controls.has_unchanged(self, before: Controls, control: Control) -> Bool {
   @has(control)
     and before.has(control)
     and @has_same_glass(before)
-    and any was in before.placed { was.is_left_by(place_on(@screen, @hand, control)) }
+    and any was in before.placed { was.is_left_by(@place_of(control)) }
 }
 
 spec fn Controls.has_same_glass(self, before: Controls) -> Bool {
@@ -737,6 +765,30 @@ internal proof fn what_is_held_alike_reads_alike(now: Controls, before: Controls
   }
 }
 
+internal proof fn what_is_held_alike_has_barely_moved(
+  now: Controls,
+  before: Controls,
+  control: Control,
+  finger: Int,
+) {
+  spec is_alike = now.has(control)
+    and before.has(control)
+    and now.owned_by(finger) == control.name
+    and now.has_same_grip(before, finger)
+  spec to = now.place_of(control).circle.center
+  spec from = before.place_of(control).circle.center
+
+  claim if is_alike { (to - from).x.abs() < 1e-3 and (to - from).y.abs() < 1e-3 }
+
+  if is_alike and now.grips.get(finger) is some(held) {
+    spec at = held.control.circle.center
+    prove is_same_spot(at, to)
+    prove is_same_spot(at, from)
+    prove held.control.circle.is_in_range()
+    near_one_spot_is_near(at, to, from)
+  }
+}
+
 spec fn Controls.ends_rolls_in_changed_groups(self, before: Controls) -> Bool {
   every finger, held in @grips {
     if held.hold is :button(can_roll) {
@@ -760,9 +812,37 @@ spec fn Controls.spares_unmoved_groups(self, before: Controls) -> Bool {
 
 spec fn Controls.has_unmoved(self, before: Controls, kind: Kind) -> Bool {
   @has_same_glass(before) and every i, control in before.controls {
-    fresh = place_on(@screen, @hand, control, @zones.get(control.name))
+    fresh = @place_of(control)
     control.kind != kind
       or (before.placed[i].is_left_by(fresh) and before.placed[i].zone == fresh.zone)
+  }
+}
+
+proof fn unmoved_groups_are_spared(now: Controls, before: Controls) {
+  require identical(now.controls, before.controls)
+  require now.spares_the_unchanged(before), now.ends_rolls_in_changed_groups(before)
+  require every i, control in now.controls {
+    if before.placed[i].is_left_by(now.place_of(control)) {
+      now.placed[i].is_like(before.placed[i])
+    }
+  }
+
+  claim now.spares_unmoved_groups(before)
+
+  prove every finger, was in before.grips {
+    if was.hold is :button(true) and now.has_unmoved(before, was.control.kind) {
+      now.has_same_grip(before, finger)
+    }
+  }
+
+  prove every _, held in now.grips {
+    if now.has_unmoved(before, held.control.kind) {
+      group_of(now.placed, held.control) == group_of(before.placed, held.control)
+    }
+  } by {
+    if now.has_unmoved(before, held.control.kind) {
+      only_its_own_buttons_change_a_group(now.placed, before.placed, held.control)
+    }
   }
 }
 

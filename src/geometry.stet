@@ -35,7 +35,7 @@ pub spec fn is_inside(area: Rectangle, point: Point) -> Bool {
 
 // Whether two positions are the same, to within far more than rounding and far less than is seen.
 pub spec fn is_same_spot(a: Point, b: Point) -> Bool {
-  (a.x - b.x).abs() <= 3e-4 and (a.y - b.y).abs() <= 3e-4
+  (a.x - b.x).abs() <= 3.3e-4 and (a.y - b.y).abs() <= 3.3e-4
 }
 
 pub spec fn is_possible(x: F64, y: F64) -> Bool { x.abs() <= 1e9 and y.abs() <= 1e9 }
@@ -49,4 +49,10 @@ pub proof fn no_axis_is_longer(offset: Vec2<F64>) {
   require offset.x.abs() <= 2e10, offset.y.abs() <= 2e10
 
   claim offset.x.abs() <= offset.length() + 1e-4 and offset.y.abs() <= offset.length() + 1e-4
+}
+
+pub proof fn near_one_spot_is_near(spot: Point, a: Point, b: Point) {
+  require spot.x.abs() <= 1e10, spot.y.abs() <= 1e10, is_same_spot(spot, a), is_same_spot(spot, b)
+
+  claim (a - b).x.abs() < 1e-3 and (a - b).y.abs() < 1e-3
 }

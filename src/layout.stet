@@ -113,6 +113,37 @@ pub fn place_on(screen: Screen, hand: Hand, control: Control, zone: Zone? = none
   }
 }
 
+// Two ways of working out one position can round differently, by about a millionth of a pixel on
+// the largest screen. This isn't a round number, so that a real move won't end just at the limit.
+const unnoticed_pixels = 3.3e-4
+
+// Leaves a control just where it lay if its new place is all but the same, so that the rest of the
+// package can compare positions exactly. Since it then hasn't budged, tiny moves add up.
+pub fn steadied(take fresh: Placed, before: [Placed], likely_at: Int) -> Placed {
+  proved require fresh.is_in_range(), every was in before { was.is_in_range() }
+  proved require every i in 0..before.size {
+    every j in 0..i { before[i].name != before[j].name }
+  }
+
+  claim result.lies_at(fresh) and result.is_in_range()
+  claim every was in before {
+    if was.is_left_by(fresh) { result.is_like(was) }
+  }
+
+  was = namesake(before, fresh.name, likely_at) else return fresh
+  shift = was.circle.center - fresh.circle.center
+  if is_unnoticed(shift.x) and is_unnoticed(shift.y) { fresh.circle.center = was.circle.center }
+  fresh
+}
+
+fn is_unnoticed(shift: F64) -> Bool { shift.abs() <= unnoticed_pixels }
+
+// The order seldom changes, so looking at the same index first saves a search.
+fn namesake(controls: [Placed], name: Str, likely_at: Int) -> read Placed? {
+  if controls.get(likely_at) is some(likely) and likely.name == name { return likely }
+  controls.first_where(control => control.name == name)
+}
+
 // Unlike a control, a rest is never moved in from an edge.
 pub fn Rest.area_on(self, screen: Screen, hand: Hand) -> Rectangle {
   scale = screen.pixels_per_mm
@@ -189,5 +220,11 @@ pub spec fn Placed.is_left_by(self, fresh: Placed) -> Bool {
     and @kind == fresh.kind
     and @circle.radius == fresh.circle.radius
     and @reach == fresh.reach
+    and is_same_spot(@circle.center, fresh.circle.center)
+}
+
+// Whether this is the control that's placed afresh, apart from rounding in where it lies.
+pub spec fn Placed.lies_at(self, fresh: Placed) -> Bool {
+  identical(self, Placed { ..fresh, circle: Circle { ..fresh.circle, center: @circle.center } })
     and is_same_spot(@circle.center, fresh.circle.center)
 }

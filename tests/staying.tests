@@ -55,6 +55,28 @@ test "neither equal insets nor a change of hands stops a centered stick" {
   expect is_near(controls.tilt("drive"), 0.0, 1.0)
 }
 
+test "a control that an inset has spared isn't disturbed by a new order" {
+  var controls = Controls(rover, small_phone, :left)
+  controls.touch(1, 88.0, 253.0)
+  controls.set_screen(Screen { ..small_phone, insets: Insets { right: 48.0 } })
+  controls.set_layout(rover.reversed())
+  expect controls.take_changes() == [:pressed(lamp)]
+}
+
+test "a move of 0.001 pixels disturbs a control, even in steps that are too small to notice" {
+  steps = each(1, 10, 1000)
+  is_across = each(true, false)
+  var controls = Controls(rover, dense_phone)
+  controls.touch(1, 752.0, 283.0)
+  for step in 1..=steps {
+    inset = 0.001 * F64(step) / F64(steps)
+    insets = if is_across { Insets { right: inset } } else { Insets { bottom: inset } }
+    controls.set_screen(Screen { ..dense_phone, insets })
+  }
+
+  expect controls.take_changes() == [:pressed(lamp), :released(lamp, :layout_changed)]
+}
+
 // The drawn cases count whole pixels of the device, so they can tell exactly what has moved. The
 // package is given lengths in a larger or a smaller unit, which rounds them.
 data Device { width: Int, height: Int, unit: F64, density: Density }

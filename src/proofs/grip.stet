@@ -11,6 +11,19 @@ proof fn equal_layouts_have_equal_groups(one: [Placed], other: [Placed], held: P
   }
 }
 
+pub proof fn only_its_own_buttons_change_a_group(one: [Placed], other: [Placed], held: Placed) {
+  require one.size == other.size
+  require every i, control in one {
+    control == other[i] or (control.kind != held.kind and other[i].kind != held.kind)
+  }
+
+  claim group_of(one, held) == group_of(other, held)
+
+  if one.size > 0 {
+    only_its_own_buttons_change_a_group(one[..one.size - 1], other[..other.size - 1], held)
+  }
+}
+
 // This needs a proof, since a NaN isn't equal to itself.
 pub proof fn each_group_equals_itself(controls: [Placed]) {
   require controls == controls
