@@ -82,6 +82,40 @@ test "the largest trims are added in full, and outweigh a small push the other w
   expect is_near(controls.tilt("drive"), 0.11, 0.48)
 }
 
+test "a trim grows with the push, and is all there at half tilt" {
+  var controls = trimmed_rover(0.25)
+  controls.touch(1, 210.0, 250.0)
+  for (x, turn) in [
+    (203.0, 0.0),
+    (196.32, -0.05),
+    (186.6, -0.125),
+    (170.4, -0.25),
+    (138.0, -0.75),
+  ] {
+    controls.move(1, x, 250.0)
+    expect is_near(controls.tilt("drive"), turn, 0.0)
+  }
+
+  controls.move(1, 210.0, 236.32)
+  expect is_near(controls.tilt("drive"), 0.05, 0.1) and controls.trim("drive") == 0.25
+  controls.move(1, 210.0, 210.4)
+  expect is_near(controls.tilt("drive"), 0.25, 0.5)
+  controls.set_trim("drive", -0.25)
+  controls.move(1, 222.096, 233.872)
+  expect is_near(controls.tilt("drive"), 0.02, 0.16)
+}
+
+test "with no dead zone, a tremor takes only a tremor's share of the trim" {
+  var controls = Controls([thumbs.stick("drive", lower_left, dead_zone: 0.0)], real_phone)
+  controls.set_trim("drive", 0.25)
+  controls.touch(1, 210.0, 250.0)
+  expect controls.tilt("drive") == zero
+  controls.move(1, 209.28, 250.0)
+  expect is_near(controls.tilt("drive"), -0.005, 0.0)
+  controls.move(1, 210.72, 250.0)
+  expect is_near(controls.tilt("drive"), 0.015, 0.0)
+}
+
 test "a new trim shows at once, and the other thumb keeps its button and its rolls" {
   var controls = zoned_rover()
   drive_ahead(edit controls)
