@@ -306,6 +306,17 @@ pub proof fn a_trim_only_steers(controls: Controls, name: Text) {
   claim min(push.y, 0.0) <= reading.y <= max(push.y, 0.0)
 }
 
+// A push straight left or right never reads the other way, and the trim never outweighs a gentle
+// push in any direction: it changes x by at most half the push.
+pub proof fn a_trim_never_outweighs_the_push(controls: Controls, name: Text) {
+  spec push = controls.untrimmed_tilt(name)
+  spec reading = controls.tilt(name)
+
+  claim if push.y == 0.0 and push.x <= 0.0 { reading.x <= 0.0 }
+  claim if push.y == 0.0 and push.x >= 0.0 { reading.x >= 0.0 }
+  claim if push.length() <= 0.5 { (reading.x - push.x).abs() <= push.length() / 2.0 + 1e-12 }
+}
+
 // Setting a trim changes nothing that a finger has or that another stick reads, and reports
 // nothing.
 pub fn a_trim_disturbs_nothing(edit controls: Controls, name: Text, trim: F64) {

@@ -228,7 +228,8 @@ pub fn Model.tilt(self, name: Str) -> Vec2<F64> {
   length = ((offset.length() - stick.dead_zone) / (1.0 - stick.dead_zone)).clamp(0.0, 1.0)
   if length == 0.0 { return Vec2.zero() }
   pushed = vec2(offset.x, -offset.y).normalize_or_zero() * length
-  steered = pushed + vec2(@trims.get(name) else 0.0, 0.0)
+  trim = @trims.get(name) else 0.0
+  steered = pushed + vec2(if length >= 0.5 { trim } else { trim * length / 0.5 }, 0.0)
   steered / max(steered.length(), 1.0)
 }
 

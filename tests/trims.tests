@@ -1,6 +1,6 @@
-import thumbs { BadTrim, Centering, Controls, Place, Screen, Trim }
+import thumbs { BadTrim, Centering, Controls, DeadZone, Hand, Place, Screen, Trim }
 import vectors { vec2 }
-import ./helpers { is_near, lower_left, real_phone, rover, zoned_rover }
+import ./helpers { center, is_near, lower_left, real_phone, rover, zoned_rover }
 
 const zero = vec2(0.0, 0.0)
 
@@ -211,6 +211,26 @@ test "no trim takes a stick past full tilt, or steers it the wrong way" (trim: T
       expect tilt.length() <= 1.0 and tilt.length_squared() <= 1.0
       steered = (tilt.x - plain.tilt("drive").x) * trim.sign()
       expect -1e-12 <= steered <= trim.abs() + 1e-12
+    }
+  }
+}
+
+test "a push straight left or right keeps at least half its strength, whatever the trim" (
+  trim: Trim,
+  dead_zone: DeadZone,
+  centering: Centering,
+  hand: Hand,
+) {
+  stick = thumbs.stick("drive", center, centering: centering, dead_zone: dead_zone)
+  var plain = Controls([stick], real_phone, hand)
+  plain.touch(1, 420.0, 195.0)
+  for way in [-1.0, 1.0] {
+    for pixels in [1e-9, 0.01, 1.0, 5.0, 15.0, 30.0, 100.0] {
+      var controls = copy plain
+      controls.move(1, 420.0 + way * (72.0 * dead_zone + pixels), 195.0)
+      push = controls.tilt("drive").x * way
+      controls.set_trim("drive", trim)
+      expect push > 0.0 and controls.tilt("drive").x * way >= push / 2.0
     }
   }
 }
