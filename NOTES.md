@@ -1,8 +1,7 @@
 # Notes
 
 ## Open questions
-- **Should a trim apply to a thumb that's in the dead zone?** The ticket doesn't say. Here it doesn't, or a tremor just after landing would turn a parked rover. The cost is that the sideways reading steps by the whole trim as the thumb leaves the dead zone.
-- **What gives way when a trim would take a stick past full tilt?** Rule 5 outranks the plain sum. Here both axes shrink alike, so the trim still steers at full speed: straight ahead with 0.25 reads about (0.243, 0.970).
+There are none.
 
 ## Rules that must always hold
 1. Once my thumb has a stick, it keeps it until it lifts, wherever it wanders, and no other finger can steer it.
@@ -22,6 +21,7 @@
 15. A stick whose trim is 0 reads exactly as it would if there were no trims.
 16. Setting a trim never takes a control from my finger, presses or releases anything, or changes what another stick reads.
 17. An inset or a change of hands that leaves my control and its group where they were never stops my stick, releases my button or ends my rolls.
+18. A push straight left or right never reads the other way, whatever my trim.
 
 ## Other rules
 - A finger gets its control when it lands. One that lands on bare glass gets nothing that it later passes over.
@@ -47,7 +47,6 @@
 - A control that would hang over an edge or an inset is moved in, and one that can't fit is centered. Controls are never shrunk, so they may overlap on a small screen.
 - If the insets leave no glass, a zone holds nothing and has no rectangle to draw, so its control is got only on its face. Rests still work.
 - A floating stick is centered exactly where the thumb lands, even if its base then hangs over an edge, which leaves little room to tilt it that way.
-- A trim is added only while the thumb is pushing the stick. One that's let go, just touched (unless it's fixed), stopped or in its dead zone reads zero whatever its trim.
-- A trim can outweigh a small push the other way, so a thumb that's a little left can read right. Full tilt against the trim reads short of 1 by that much.
+- A push that's mostly forward or backward, and a little against the trim, can read the trim's way. Full tilt against the trim reads short of 1 by that much, and straight ahead with 0.25 reads about (0.243, 0.970).
 - A trim that's set for a pad's or a button's name is kept and can be asked for, and applies if a stick later has that name.
 - A full tilt may read a hair short of 1 by rounding, even along an axis, so don't compare it with `==`.

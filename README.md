@@ -89,7 +89,7 @@ controls.move(1, 210.0, 210.4)  // Half speed straight ahead now reads (0.1, 0.5
 controls.set_trim("drive", (controls.trim("drive") + 0.01).clamp(-0.25, 0.25))
 ```
 
-**A trim only steers a stick that's being pushed.** One that's let go, stopped or in its dead zone still reads zero, so a parked rover stays still. If the sum is past full tilt, both axes shrink alike, so the trim still steers at full speed.
+**A trim grows with the push,** which is the length of what the stick would read with no trim. At half tilt or more, all of it is added. Below that it's added in proportion: half of it at a push of 0.25, and a fifth at 0.1. So a push straight left or right never reads the other way, and a stick that's let go, stopped or in its dead zone reads zero. If the sum is past full tilt, both axes shrink alike, so the trim still steers at full speed.
 
 A trim lasts until you set it again. Like a zone, it belongs to whichever stick has its name, and does nothing while there's none.
 
@@ -145,8 +145,9 @@ These hold after any sequence of calls.
 - **A pad never presses two opposite directions,** and a four-way pad presses just one at a time.
 
 ### Trims
-- **A trim is added to a pushed stick's x.** If the sum is past full tilt, the stick reads full tilt in the sum's direction, to within 1e-12 on each axis.
-- **A trim never moves a stick that the thumb isn't pushing, and never strengthens or reverses y.** It can strengthen or reverse x, so a rover that mixes x into its wheel speeds may turn a wheel faster.
+- **A trim is added to a pushed stick's x:** all of it at half tilt or more, and in proportion to the push below that. If the sum is past full tilt, the stick reads full tilt in the sum's direction, to within 1e-12 on each axis.
+- **A push straight left or right reads that way, whatever the trim.** That's proved for any push of 1e-30 or more. Up to half tilt in any direction, a trim changes x by at most half the push, to within 1e-12.
+- **A trim never moves a stick that the thumb isn't pushing, and never strengthens or reverses y.** It can strengthen x, or reverse it in a push that's mostly forward or backward, so a rover that mixes x into its wheel speeds may turn a wheel faster.
 - **With a trim of 0,** a stick reads exactly what the thumb alone makes it.
 - **Setting a trim disturbs nothing else.** Fingers keep their controls and their rolls, other sticks read as they did, and nothing is pressed or released.
 

@@ -2,6 +2,7 @@
 import vectors { vec2 }
 import ./src/layout { place_on }
 import ./src/presses { ends_pressed, takes_turns }
+import ./src/stick { a_trim_is_weaker_than_its_push }
 import ./src/geometry { is_zero }
 import ./thumbs {
   Button, Control, Controls, Hand, Rest, Screen, Zone, what_is_held_alike_has_barely_moved,
@@ -312,9 +313,12 @@ pub proof fn a_trim_never_outweighs_the_push(controls: Controls, name: Text) {
   spec push = controls.untrimmed_tilt(name)
   spec reading = controls.tilt(name)
 
-  claim if push.y == 0.0 and push.x <= 0.0 { reading.x <= 0.0 }
-  claim if push.y == 0.0 and push.x >= 0.0 { reading.x >= 0.0 }
+  // The prover can't follow the rounding of much smaller numbers.
+  claim if push.y == 0.0 and push.x <= -1e-30 { reading.x < 0.0 }
+  claim if push.y == 0.0 and push.x >= 1e-30 { reading.x > 0.0 }
   claim if push.length() <= 0.5 { (reading.x - push.x).abs() <= push.length() / 2.0 + 1e-12 }
+
+  a_trim_is_weaker_than_its_push(reading, push, controls.trim(name))
 }
 
 // Setting a trim changes nothing that a finger has or that another stick reads, and reports

@@ -500,8 +500,8 @@ pub fn Controls.take_changes(edit self) -> List<Change> {
 pub fn Controls.is_down(self, pressable: Button) -> Bool { @presses.down.has(pressable) }
 
 // Returns how a stick is pushed, with x rightward, y upward and a length of at most 1. It's zero if
-// no finger is on the stick, or the layout has no such stick. Its trim is added to x while it's
-// pushed past its dead zone.
+// no finger is on the stick, or the layout has no such stick. Its trim is added to x: all of it at
+// half tilt or more, and in proportion to the push below that.
 pub fn Controls.tilt(self, name: Str) -> Vec2<F64> {
   claim is_within_full_tilt(result)
   claim sticks.is_trimmed(result, @untrimmed_tilt(name), @trim(name))

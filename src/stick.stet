@@ -1,4 +1,7 @@
 // How a stick follows the thumb that's on it.
+
+part proofs/stick
+
 import vectors { Vec2, vec2 }
 import ./geometry { Circle, Point, is_possible, is_zero, least_distance, no_axis_is_longer }
 
@@ -16,6 +19,9 @@ pub type DeadZone = F64 where 0.0 <= it <= 0.99
 
 // What's added to a stick's sideways reading, for a rover that pulls to one side.
 pub type Trim = F64 where -0.25 <= it <= 0.25
+
+// A gentler push than this takes only its share of a trim, so that the trim never outweighs it.
+const full_trim_push = 0.5
 
 pub data Stick { centering: Centering, dead_zone: DeadZone }
 
@@ -68,11 +74,20 @@ pub fn Lever.reading(self, trim: Trim) -> Vec2<F64> {
   claim if trim == 0.0 or is_zero(@tilt()) { identical(result, @tilt()) }
 
   tilt = @tilt()
-  prove if @is_in_range() and tilt.x <= 0.0 { tilt.x + trim <= trim }
-  prove if @is_in_range() and tilt.x >= 0.0 { tilt.x + trim >= trim }
-  prove if @is_in_range() and trim <= 0.0 { tilt.x + trim <= tilt.x }
-  prove if @is_in_range() and trim >= 0.0 { tilt.x + trim >= tilt.x }
-  trimmed(tilt, trim)
+  added = share_of(trim, tilt)
+  prove if @is_in_range() and tilt.x <= 0.0 { tilt.x + added <= added }
+  prove if @is_in_range() and tilt.x >= 0.0 { tilt.x + added >= added }
+  prove if @is_in_range() and added <= 0.0 { tilt.x + added <= tilt.x }
+  prove if @is_in_range() and added >= 0.0 { tilt.x + added >= tilt.x }
+  trimmed(tilt, added)
+}
+
+// How much of the trim is added to this tilt.
+fn share_of(trim: Trim, tilt: Vec2<F64>) -> F64 {
+  claim min(trim, 0.0) <= result <= max(trim, 0.0)
+
+  push = tilt.length()
+  if push < full_trim_push { trim * (push / full_trim_push) } else { trim }
 }
 
 // The ranges are a condition of the claims and not a `proved require`, since Controls' claims call
@@ -118,7 +133,7 @@ fn trimmed(tilt: Vec2<F64>, trim: Trim) -> Vec2<F64> {
 
   claim if trim == 0.0 or is_zero(tilt) { identical(result, tilt) }
   claim if is_in_range { is_within_full_tilt(result) }
-  claim if is_in_range { is_trimmed(result, tilt, trim) }
+  claim if is_in_range { has_added(result, tilt, trim) }
   claim if is_in_range and not is_zero(tilt) {
     shrinks(result.x, tilt.x + trim) and shrinks(result.y, tilt.y)
   }
@@ -198,9 +213,14 @@ pub spec fn is_within_full_tilt(tilt: Vec2<F64>) -> Bool {
     and tilt.y.abs() <= 1.0
 }
 
-// Whether a reading is the tilt with the trim added, or full tilt in that same direction if the sum
-// is too long. A stick that isn't tilted takes no trim.
+// Whether a reading has all of the trim at half tilt or more, and below that in proportion.
 pub spec fn is_trimmed(reading: Vec2<F64>, tilt: Vec2<F64>, trim: F64) -> Bool {
+  has_added(reading, tilt, if tilt.length() >= 0.5 { trim } else { trim * (tilt.length() / 0.5) })
+}
+
+// Whether a reading is the tilt with this much added to x, or full tilt in that same direction if
+// the sum is too long. A stick that isn't tilted takes no trim.
+spec fn has_added(reading: Vec2<F64>, tilt: Vec2<F64>, trim: F64) -> Bool {
   sum = vec2(tilt.x + trim, tilt.y)
   if trim == 0.0 or is_zero(tilt) {
     identical(reading, tilt)
