@@ -37,12 +37,15 @@ fn main() {
     }
   }
 
-  // When the app loses the focus, it may never hear that the fingers lifted.
+  // Do this whenever the device turns. Do it when the app loses the focus too, since it may never
+  // hear that the fingers lifted.
   controls.cancel_all()
 }
 ```
 
 That prints `speed 1`, `horn on`, `horn off`, `lamp on` and `lamp off`.
+
+**Cancel every touch whenever the device turns,** by calling `cancel_all()`, whatever the screen's size and insets. The package can't see every turn, since a half turn, or any turn of a square screen, keeps the width and height. Otherwise a still thumb can seem to jump across the glass, and **drive the rover flat out** or press another button.
 
 demo/ is a longer program to start from. Build it with `stet build demo/main.stet -o tmp/demo`. Then `tmp/demo` prints what a rover is told at each step of a short drive, and `tmp/demo --svg > tmp/drive.svg` draws the screen at each step, with the stick's zone in blue and the rest in mauve.
 
@@ -98,7 +101,7 @@ A trim lasts until you set it again. Like a zone, it belongs to whichever stick 
 |-|-|
 | `Controls(layout, screen, hand)` | Starts with no fingers down. The hand is `:right` if you leave it out. |
 | `touch(finger, x, y)`, `move(finger, x, y)`, `lift(finger)`, `cancel(finger)` | Pass on a touch. |
-| `cancel_all()` | Cancels every touch. |
+| `cancel_all()` | Cancels every touch. Call it whenever the device turns or the app loses the focus. |
 | `set_layout(layout)`, `set_screen(screen)`, `set_hand(hand)` | Change the layout, even while fingers are down. |
 | `set_zones(zones)`, `set_rests(rests)` | Replace all the zones, as a Map from controls' names, or all the rests. There are none at first. |
 | `set_trim(name, trim)`, `trim(name)` | Replace one stick's trim, or ask what it is. It's 0 at first. |
@@ -117,8 +120,6 @@ When the layout changes, a control that's just as it was, on a screen of the sam
 Adding, removing, changing or moving a zone or a rest disturbs no control, so you can reshape them in mid-drive.
 
 Once a layout change adds, removes, disturbs or reorders any buttons of a finger's group, or adds, removes, changes or moves one of their zones, **that finger rolls no more until it lands again,** so a button can't fire by appearing beside it. Its own button stays down, unless the change disturbed that one. NOTES.md has the finer rules.
-
-Call `cancel_all()` on every half turn of the phone, even if you also set new insets. The width and height stay the same, so the package can't see that turn, and may take it for a thumb that has jumped across the glass.
 
 ## What's proved
 These hold after any sequence of calls.

@@ -472,7 +472,9 @@ pub fn Controls.cancel(edit self, finger: Int) {
   proof each_group_equals_itself(@placed)  // This saves a long search.
 }
 
-// Call this when the app loses the focus, since it may never hear that the fingers lifted.
+// Call this whenever the device turns, whatever the screen's size and insets, or a still thumb can
+// seem to jump across the glass. Call it when the app loses the focus too, since it may never hear
+// that the fingers lifted.
 pub fn Controls.cancel_all(edit self) {
   claim every finger: Int { @owned_by(finger) is none and not @is_resting(finger) }
   claim @reports(old self, :canceled)
