@@ -27,3 +27,23 @@ test "each picture has the zone and the rest, which change sides with the hand f
   expect svg.count(`<rect x="420" y="0" width="420" height="390"`) == 2
   expect svg.count(`<rect x="720" y="270" width="120" height="120"`) == 2
 }
+
+fn controls_for(hand: Hand) -> Controls {
+  var controls = Controls(layout, phone, hand)
+  controls.set_zones(zones)
+  controls.set_rests(rests)
+  controls
+}
+
+test "a heel on the rest leaves the stick to the thumb" {
+  var controls = controls_for(:right)
+  controls.touch(0, 110.0, 320.0)
+  controls.touch(1, 210.0, 250.0)
+  expect controls.is_resting(0) and controls.owned_by(1) == "drive"
+  controls.move(0, 110.0, 350.0)
+  expect drive(edit controls) == ["speed 0.00", "turn 0.00"]
+  controls.move(1, 210.0, 150.0)
+  expect drive(edit controls) == ["speed 1.00", "turn 0.00"]
+  controls.touch(2, 120.0, 270.0)
+  expect controls.is_resting(2)
+}
