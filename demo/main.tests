@@ -47,3 +47,17 @@ test "a heel on the rest leaves the stick to the thumb" {
   controls.touch(2, 120.0, 270.0)
   expect controls.is_resting(2)
 }
+
+test "a heel rests on every pixel of a rest, for either hand" {
+  var controls = controls_for(each(Hand.all))
+  for rest in controls.rest_hints() {
+    for x in 0..=840 {
+      for y in 0..=390 {
+        if rest.left <= F64(x) <= rest.right and rest.top <= F64(y) <= rest.bottom {
+          controls.touch(0, F64(x), F64(y))
+          expect controls.is_resting(0)
+        }
+      }
+    }
+  }
+}

@@ -20,6 +20,23 @@ cat >> "$program" <<'END'
   Console.print("thumb pushes: {controls.tilt("drive").x} {controls.tilt("drive").y}")
   controls.touch(2, 120.0, 270.0)
   Console.print("corner rests: {controls.is_resting(2)}")
+
+  var misses = 0
+  for hand in thumbs.Hand.all {
+    controls.set_hand(hand)
+    for rest in controls.rest_hints() {
+      for x in 0..=840 {
+        for y in 0..=390 {
+          if rest.left <= F64(x) <= rest.right and rest.top <= F64(y) <= rest.bottom {
+            controls.touch(0, F64(x), F64(y))
+            if not controls.is_resting(0) { misses += 1 }
+          }
+        }
+      }
+    }
+  }
+
+  Console.print("pixels of a rest where a heel doesn't rest: {misses}")
 }
 END
 
@@ -35,4 +52,5 @@ thumb drives: true
 heel slips: 0 0
 thumb pushes: 0 1
 corner rests: true
+pixels of a rest where a heel doesn't rest: 0
 END
