@@ -8,7 +8,7 @@ import local/thumbs { Controls, Place, Rest, Screen, Zone }
 
 fn main() {
   layout = [
-    thumbs.stick("drive", Place { anchor: :bottom_left, x: 24.0, y: 20.0 }),
+    thumbs.stick("drive", Place { anchor: :bottom_left, x: 24.0, y: 32.0 }),
     thumbs.button("horn", Place { anchor: :bottom_right, x: 29.0, y: 11.0 }, group: "actions"),
     thumbs.button("lamp", Place { anchor: :bottom_right, x: 14.0, y: 17.0 }, group: "actions"),
   ]
@@ -16,6 +16,7 @@ fn main() {
   var controls = Controls(layout, Screen { width: 840.0, height: 390.0, pixels_per_mm: 6.0 })
 
   // The stick answers anywhere in the left half, apart from the corner where the hand lies.
+  // A face beats a rest, so the stick is high enough to be clear of that corner.
   controls.set_zones(Map.of_pairs([("drive", Zone { right: 0.5 })]))
   controls.set_rests([Rest { place: Place { anchor: :bottom_left }, width: 40.0, height: 40.0 }])
 
@@ -173,6 +174,7 @@ The proofs take the claims of Stet's standard library as given, and stop at the 
 - Just where a pad's sectors end, and how far a held direction lasts into the next sector or the dead zone.
 - That releases are reported before presses, and that a finger that lands twice releases as `:canceled`.
 - The shapes, and the hints for zones and rests.
+- That the first example prints what it says, and that a heel rests anywhere on its rest or the demo's.
 
 Besides examples, random sessions on random layouts are compared with tests/model.tests, a plain version that shares no code with the package. Nothing has been tried on a real touchscreen.
 

@@ -9,13 +9,14 @@ import ./picture { Frame, film_strip }
 const phone = Screen { width: 840.0, height: 390.0, pixels_per_mm: 6.0 }
 
 const layout = [
-  thumbs.stick("drive", Place { anchor: :bottom_left, x: 24.0, y: 20.0 }),
+  thumbs.stick("drive", Place { anchor: :bottom_left, x: 24.0, y: 32.0 }),
   thumbs.pad("camera", Place { anchor: :top_right, x: 20.0, y: 17.0 }),
   thumbs.button("horn", Place { anchor: :bottom_right, x: 29.0, y: 11.0 }, group: "actions"),
   thumbs.button("lamp", Place { anchor: :bottom_right, x: 14.0, y: 17.0 }, group: "actions"),
 ]
 
 // The stick answers anywhere in the left half, apart from the corner where the hand lies.
+// A face beats a rest, so the stick is high enough to be clear of that corner.
 const zones: Map<Text, Zone> = Map.of_pairs([("drive", Zone { right: 0.5 })])
 const rests = [Rest { place: Place { anchor: :bottom_left }, width: 40.0, height: 40.0 }]
 

@@ -15,7 +15,7 @@ pub const real_phone = Screen { width: 840.0, height: 390.0, pixels_per_mm: 6.0 
 pub const center = Place { anchor: :center }
 pub const lower_left = Place { anchor: :bottom_left, x: 24.0, y: 20.0 }
 
-// The README's layout. On the real phone, horn is at (666, 324) and lamp is at (756, 288).
+// The tickets' layout. On the real phone, horn is at (666, 324) and lamp is at (756, 288).
 pub const rover = [
   thumbs.stick("drive", lower_left),
   thumbs.button("horn", Place { anchor: :bottom_right, x: 29.0, y: 11.0 }, group: "actions"),
