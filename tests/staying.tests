@@ -1,7 +1,7 @@
 // Insets and changes of hands, on screens whose numbers aren't round.
 import random { Rng }
 import thumbs {
-  Anchor, Button, Control, Controls, Density, Hand, Insets, Kind, Pad, Place, Screen, Stick,
+  Anchor, Button, Control, Controls, Density, Hand, Insets, Kind, Pad, Place, Screen, Stick, Zone,
 }
 import vectors { Vec2, vec2 }
 import ./helpers { is_near, one_of, real_phone, rover }
@@ -75,6 +75,34 @@ test "a move of 0.001 pixels disturbs a control, even in steps that are too smal
   }
 
   expect controls.take_changes() == [:pressed(lamp), :released(lamp, :layout_changed)]
+}
+
+// Finger 1 holds "down", which is at (422, 318). "up" is at (422, 210), and has this zone.
+fn holding_down(zone: Zone) -> Controls {
+  layout = [
+    thumbs.button("up", Place { anchor: :bottom, y: 30.0 }, group: "lift"),
+    thumbs.button("down", Place { anchor: :bottom, y: 12.0 }, group: "lift"),
+  ]
+
+  var controls = Controls(layout, Screen { ..real_phone, width: 844.0 })
+  controls.set_zones(Map.of_pairs([("up", zone)]))
+  controls.touch(1, 422.0, 318.0)
+  expect controls.take_changes() == [:pressed(:button("down"))]
+  controls
+}
+
+test "a change of hands doesn't end the rolls in a centered group with a centered zone" {
+  var controls = holding_down(Zone { left: 0.3, right: 0.7 })
+  controls.set_hand(:left)
+  controls.move(1, 422.0, 210.0)
+  expect controls.take_changes() == [:released(:button("down"), :moved), :pressed(:button("up"))]
+}
+
+test "a change of hands ends them if the zone moves" {
+  var controls = holding_down(Zone { left: 0.3, right: 0.6 })
+  controls.set_hand(:left)
+  controls.move(1, 422.0, 210.0)
+  expect controls.take_changes().is_empty()
 }
 
 // The drawn cases count whole pixels of the device, so they can tell exactly what has moved. The
