@@ -816,7 +816,7 @@ spec fn Controls.has_unmoved(self, before: Controls, kind: Kind) -> Bool {
   @has_same_glass(before) and every i, control in before.controls {
     fresh = @place_of(control)
     control.kind != kind
-      or (before.placed[i].is_left_by(fresh) and before.placed[i].zone == fresh.zone)
+      or (before.placed[i].is_left_by(fresh) and before.placed[i].has_zone_of(fresh))
   }
 }
 

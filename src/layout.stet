@@ -223,6 +223,18 @@ pub spec fn Placed.is_left_by(self, fresh: Placed) -> Bool {
     and is_same_spot(@circle.center, fresh.circle.center)
 }
 
+// Whether this has the zone of a control that's placed afresh, apart from rounding in its edges.
+pub spec fn Placed.has_zone_of(self, fresh: Placed) -> Bool {
+  zone = @zone else return fresh.zone is none
+  other = fresh.zone else return false
+  zone.shares == other.shares and match (zone.area, other.area) {
+    (some(a), some(b)) => is_same_spot(vec2(a.left, a.top), vec2(b.left, b.top))
+      and is_same_spot(vec2(a.right, a.bottom), vec2(b.right, b.bottom))
+    (none, none) => true
+    else => false
+  }
+}
+
 // Whether this is the control that's placed afresh, apart from rounding in where it lies.
 pub spec fn Placed.lies_at(self, fresh: Placed) -> Bool {
   identical(self, Placed { ..fresh, circle: Circle { ..fresh.circle, center: @circle.center } })

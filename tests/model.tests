@@ -188,6 +188,12 @@ fn Model.is_undisturbed(self, was: Control, after: Model, now: Control) -> Bool 
     and Control { ..now, place: was.place } == was
 }
 
+fn is_unmoved(was: Rectangle?, now: Rectangle?) -> Bool {
+  (some(a), some(b)) = (was, now) else return was == now
+  shifts = [a.left - b.left, a.top - b.top, a.right - b.right, a.bottom - b.bottom]
+  shifts.all(shift => shift.abs() < 0.01)
+}
+
 // Takes on all of the wanted model but its fingers.
 pub fn Model.rearrange(edit self, wanted: Model) {
   var after = Model { ..wanted, fingers: Map(), resting: @resting }
@@ -203,7 +209,7 @@ pub fn Model.rearrange(edit self, wanted: Model) {
         if kept.can_roll {
           kept.can_roll = @is_undisturbed(button, after, new_group[at])
             and @zones.get(button.name) == after.zones.get(button.name)
-            and @zone_of(button) == after.zone_of(new_group[at])
+            and is_unmoved(@zone_of(button), after.zone_of(new_group[at]))
         }
       }
 

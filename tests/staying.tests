@@ -221,8 +221,9 @@ fn Case.control(self, name: Str, kind: Kind, spot: Spot) -> Control {
 }
 
 // Finger 1 is on "a", halfway from its center to its right rim.
-fn Case.holding(self, layout: [Control]) -> Controls {
+fn Case.holding(self, layout: [Control], zones: Map<Text, Zone> = Map()) -> Controls {
   var controls = Controls(layout, @screen(@before), @before.hand)
+  controls.set_zones(zones)
   at = @point(@a, @before)
   controls.touch(1, at.x + @pixels(radius / 2), at.y)
   expect controls.owned_by(1) == "a"
@@ -268,5 +269,31 @@ test "an inset or a change of hands ends a thumb's rolls just if it moves its gr
     if (to - case.point(case.a, case.after)).length() < case.pixels(radius + 1) { continue }
     controls.move(1, to.x, to.y)
     expect controls.is_down(:button("b")) == (case.stays(case.a) and case.stays(case.b))
+  }
+}
+
+test "a change of hands ends a centered group's rolls just if its zone is off center" (seed: u32) {
+  var rng = random.new(seed)
+  kind = Kind.button("face")
+  for _ in 0..30 {
+    drawn = any_case(edit rng)
+    case = Case {
+      ..drawn,
+      device: Device { ..drawn.device, width: max(drawn.device.width, 600), height: 1000 },
+      a: Spot { anchor: :top, x: 0, y: 0, is_mirrored: true },
+      b: Spot { anchor: :bottom, x: 0, y: 0, is_mirrored: true },
+    }
+
+    // The zone's edges are whole parts of the glass, from its left and from its right.
+    parts = one_of(edit rng, [3, 7, 10, 100, 1000])
+    left = rng.below(parts / 2)
+    right = one_of(edit rng, [left, rng.below(parts / 2)])
+    zone = Zone { left: F64(left) / F64(parts), right: F64(parts - right) / F64(parts) }
+    layout = [case.control("a", kind, case.a), case.control("b", kind, case.b)]
+    var controls = case.holding(layout, Map.of_pairs([(one_of(edit rng, layout).name, zone)]))
+    controls.set_hand(if case.before.hand == :left { :right } else { :left })
+    to = case.point(case.b, case.before)
+    controls.move(1, to.x, to.y)
+    expect controls.owned_by(1) == if left == right { "b" } else { "a" }
   }
 }
