@@ -116,11 +116,11 @@ A trim lasts until you set it again. Like a zone, it belongs to whichever stick 
 
 When the layout changes, a control that's just as it was, on a screen of the same width and height, isn't disturbed. So a new inset or a change of hands disturbs only the controls that it moves. Any other button or pad is released. Any other stick is stopped: it stays with its thumb, and reads zero however that thumb moves and whatever layout follows. **The user has to lift and land again to steer.**
 
-**A move of less than 0.001 pixels can go unnoticed,** so that rounding disturbs nothing. The control then stays just where it lay, so a run of such moves adds up and is noticed.
+**A move of less than 0.001 pixels can go unnoticed,** so that rounding disturbs nothing. The control or the zone then stays just where it lay, so a run of such moves adds up and is noticed.
 
 Adding, removing, changing or moving a zone or a rest disturbs no control, so you can reshape them in mid-drive.
 
-Once a layout change adds, removes, disturbs or reorders any buttons of a finger's group, or adds, removes, changes or moves one of their zones, **that finger rolls no more until it lands again,** so a button can't fire by appearing beside it. Its own button stays down, unless the change disturbed that one. NOTES.md has the finer rules.
+Once a layout change adds, removes, disturbs or reorders any buttons of a finger's group, or adds, removes, changes or moves one of their zones, **that finger rolls no more until it lands again,** so a button can't fire by appearing beside it. Its own button stays down, unless the change disturbed that one. A zone that's its own mirror image doesn't move when the hand changes. NOTES.md has the finer rules.
 
 ## What's proved
 These hold after any sequence of calls.
@@ -157,7 +157,7 @@ These hold after any sequence of calls.
 - **The layout, the zones, the rests, the trims, the screen and the hand each last** until they're set again. Controls and zones are always placed from the latest, to within 0.0004 pixels across and down, and no finger goes on with a control's old size or settings.
 - **A layout change starts nothing.** Nothing is down that wasn't already, and each stick reads as it did or reads zero. At its next move, a thumb rolls onto no button that it wouldn't have anyway.
 - **A control that's left as it was isn't disturbed,** if the screen keeps its width and height. It keeps its fingers, reads as it did, and is neither released nor pressed. Its new place can be up to 0.0003 pixels, across and down, from where it lay.
-- **A new screen or hand that leaves a thumb's whole group as it was,** zones included, **doesn't end its rolls.**
+- **A new screen or hand that leaves a thumb's whole group as it was doesn't end its rolls.** That includes the group's zones, whose edges get the same 0.0003 pixels.
 - **A control that moves 0.001 pixels or more, across or down, is disturbed.**
 - **A held stick that's disturbed reads zero** for as long as that touch has it, through any moves and later layouts. The next touch steers as usual.
 - **A change to a thumb's group, or to that group's zones, ends its rolls** until it lands again.
@@ -168,7 +168,7 @@ The proofs take the claims of Stet's standard library as given, and stop at the 
 
 ## What's only tested
 - Turning your layout into pixels: each control's size, its reach and its place for the right hand, and where a zone or a rest lies for either hand. **The proofs start from those circles and rectangles.**
-- That the rounding in those positions is under 0.0003 pixels, so that a control which an inset or a change of hands doesn't move counts as left as it was. Random screens, up to nearly a billion pixels wide, are compared with exact arithmetic.
+- That the rounding in those positions is under 0.0003 pixels, so that a control or a zone which an inset or a change of hands doesn't move counts as left as it was. Random screens, up to nearly a billion pixels wide, are compared with exact arithmetic.
 - That `stick`, `pad` and `button` pass on your options, and their defaults.
 - How far a thumb tilts a stick between zero and full, its exact angle, and how far an overshoot drags its center. The proofs measure the thumb from wherever that center has got to.
 - Just where a pad's sectors end, and how far a held direction lasts into the next sector or the dead zone.

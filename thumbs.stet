@@ -148,7 +148,7 @@ pub type Controls {
     @placed[i].name == control.name and identical(@placed[i].kind, control.kind)
   }
   claim are_valid(@zones) and have_sizes(@rests)
-  // Each control lies where today's screen and hand put it, to within rounding, with today's zone.
+  // Each control and its zone lie where today's screen and hand put them, to within rounding.
   claim every i, control in @controls {
     @placed[i].lies_at(place_on(@screen, @hand, control, @zones.get(control.name)))
   }
@@ -826,6 +826,12 @@ proof fn unmoved_groups_are_spared(now: Controls, before: Controls) {
   require every i, control in now.controls {
     if before.placed[i].is_left_by(now.place_of(control)) {
       now.placed[i].is_like(before.placed[i])
+    }
+  }
+
+  require every i, control in now.controls {
+    if before.placed[i].has_zone_of(now.place_of(control)) {
+      now.placed[i].zone == before.placed[i].zone
     }
   }
 

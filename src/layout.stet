@@ -1,6 +1,6 @@
 // What the developer lays out in millimeters, and where that falls on a screen in pixels.
 import vectors { vec2 }
-import ./geometry { Circle, Rectangle, is_same_spot }
+import ./geometry { Circle, Point, Rectangle, is_same_spot }
 import ./pad { Pad }
 import ./stick { Stick }
 
@@ -117,8 +117,9 @@ pub fn place_on(screen: Screen, hand: Hand, control: Control, zone: Zone? = none
 // the largest screen. This isn't a round number, so that a real move won't end just at the limit.
 const unnoticed_pixels = 3.3e-4
 
-// Leaves a control just where it lay if its new place is all but the same, so that the rest of the
-// package can compare positions exactly. Since it then hasn't budged, tiny moves add up.
+// Leaves a control or its zone just where it lay if its new place is all but the same, so that the
+// rest of the package can compare positions exactly. Since it then hasn't budged, tiny moves add
+// up.
 pub fn steadied(take fresh: Placed, before: [Placed], likely_at: Int) -> Placed {
   proved require fresh.is_in_range(), every was in before { was.is_in_range() }
   proved require every i in 0..before.size {
@@ -130,13 +131,30 @@ pub fn steadied(take fresh: Placed, before: [Placed], likely_at: Int) -> Placed 
     if was.is_left_by(fresh) { result.is_like(was) }
   }
 
+  claim every was in before {
+    if was.name == fresh.name and was.has_zone_of(fresh) { result.zone == was.zone }
+  }
+
   was = namesake(before, fresh.name, likely_at) else return fresh
-  shift = was.circle.center - fresh.circle.center
-  if is_unnoticed(shift.x) and is_unnoticed(shift.y) { fresh.circle.center = was.circle.center }
+  if is_unmoved(was.circle.center, fresh.circle.center) { fresh.circle.center = was.circle.center }
+  if was.zone is some(earlier) and edit fresh.zone is some(zone) and zone.is_unmoved_from(earlier) {
+    zone.area = earlier.area
+  }
+
   fresh
 }
 
-fn is_unnoticed(shift: F64) -> Bool { shift.abs() <= unnoticed_pixels }
+fn is_unmoved(was: Point, now: Point) -> Bool {
+  (was.x - now.x).abs() <= unnoticed_pixels and (was.y - now.y).abs() <= unnoticed_pixels
+}
+
+fn PlacedZone.is_unmoved_from(self, earlier: PlacedZone) -> Bool {
+  was = earlier.area else return false
+  now = @area else return false
+  @shares == earlier.shares
+    and is_unmoved(vec2(was.left, was.top), vec2(now.left, now.top))
+    and is_unmoved(vec2(was.right, was.bottom), vec2(now.right, now.bottom))
+}
 
 // The order seldom changes, so looking at the same index first saves a search.
 fn namesake(controls: [Placed], name: Str, likely_at: Int) -> read Placed? {
@@ -227,16 +245,18 @@ pub spec fn Placed.is_left_by(self, fresh: Placed) -> Bool {
 pub spec fn Placed.has_zone_of(self, fresh: Placed) -> Bool {
   zone = @zone else return fresh.zone is none
   other = fresh.zone else return false
-  zone.shares == other.shares and match (zone.area, other.area) {
-    (some(a), some(b)) => is_same_spot(vec2(a.left, a.top), vec2(b.left, b.top))
-      and is_same_spot(vec2(a.right, a.bottom), vec2(b.right, b.bottom))
-    (none, none) => true
-    else => false
-  }
+  zone == other
+    or (zone.shares == other.shares
+      and zone.area is some(a)
+      and other.area is some(b)
+      and is_same_spot(vec2(a.left, a.top), vec2(b.left, b.top))
+      and is_same_spot(vec2(a.right, a.bottom), vec2(b.right, b.bottom)))
 }
 
-// Whether this is the control that's placed afresh, apart from rounding in where it lies.
+// Whether this is the control that's placed afresh, apart from rounding in its center and zone.
 pub spec fn Placed.lies_at(self, fresh: Placed) -> Bool {
-  identical(self, Placed { ..fresh, circle: Circle { ..fresh.circle, center: @circle.center } })
+  circle = Circle { ..fresh.circle, center: @circle.center }
+  identical(self, Placed { ..fresh, circle, zone: @zone })
     and is_same_spot(@circle.center, fresh.circle.center)
+    and @has_zone_of(fresh)
 }
