@@ -120,7 +120,7 @@ fn has_group_changed(held: Placed, before: [Placed], controls: [Placed]) -> Bool
   claim result == (group_of(controls, held) != group_of(before, held))
 
   prove if controls == before { group_of(controls, held) == group_of(before, held) } by {
-    equal_layouts_have_equal_groups(controls, before, held)
+    only_its_own_buttons_change_a_group(controls, before, held)
   }
 
   // The first test saves copying the groups when an app sets the same layout on every frame.

@@ -1,16 +1,6 @@
 // Why a layout change that leaves a group as it was leaves its rolls alone too.
 part of grip
 
-proof fn equal_layouts_have_equal_groups(one: [Placed], other: [Placed], held: Placed) {
-  require one == other
-
-  claim group_of(one, held) == group_of(other, held)
-
-  if one.size > 0 {
-    equal_layouts_have_equal_groups(one[..one.size - 1], other[..other.size - 1], held)
-  }
-}
-
 pub proof fn only_its_own_buttons_change_a_group(one: [Placed], other: [Placed], held: Placed) {
   require one.size == other.size
   require every i, control in one {
