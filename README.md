@@ -157,12 +157,12 @@ These hold after any sequence of calls.
 - **The layout, the zones, the rests, the trims, the screen and the hand each last** until they're set again. Controls and zones are always placed from the latest, to within 0.0004 pixels across and down, and no finger goes on with a control's old size or settings.
 - **A layout change starts nothing.** Nothing is down that wasn't already, and each stick reads as it did or reads zero. At its next move, a thumb rolls onto no button that it wouldn't have anyway.
 - **A control that's left as it was isn't disturbed,** if the screen keeps its width and height. It keeps its fingers, reads as it did, and is neither released nor pressed. Its new place can be up to 0.0003 pixels, across and down, from where it lay.
-- **A new screen or hand that leaves a thumb's whole group as it was doesn't end its rolls.** That includes the group's zones, whose edges get the same 0.0003 pixels.
-- **A control that moves 0.001 pixels or more, across or down, is disturbed.**
+- **A new screen or hand that leaves a thumb's whole group as it was doesn't end its rolls.** That too needs the same width and height, and it includes the group's zones, whose edges get the same 0.0003 pixels.
+- **A control that a new screen or hand moves by 0.001 pixels or more, across or down, is disturbed.**
 - **A held stick that's disturbed reads zero** for as long as that touch has it, through any moves and later layouts. The next touch steers as usual.
-- **A change to a thumb's group, or to that group's zones, ends its rolls** until it lands again.
+- **A change to a thumb's group, or to that group's zones, ends its rolls** until it lands again, unless it's a move that's too small to notice.
 - **Setting zones or rests disturbs no control.** Fingers keep their controls, sticks read as they did, and nothing is pressed or released.
-- **Changing hands mirrors the controls** across the usable glass, to within 0.001 pixels, apart from those that opt out. Their heights, sizes and settings stay the same.
+- **Changing hands mirrors the controls** across the usable glass, apart from those that opt out, and keeps their heights, both to within 0.001 pixels. Their sizes and settings stay the same.
 
 The proofs take the claims of Stet's standard library as given, and stop at the package's methods. They can't tell whether your app passes on every lift, or whether the phone has turned under a still thumb.
 
