@@ -786,7 +786,6 @@ internal proof fn what_is_held_alike_has_barely_moved(
     spec at = held.control.circle.center
     prove is_same_spot(at, to)
     prove is_same_spot(at, from)
-    prove held.control.circle.is_in_range()
     near_one_spot_is_near(at, to, from)
   }
 }
