@@ -5,8 +5,8 @@ import ./src/presses { ends_pressed, takes_turns }
 import ./src/stick { a_trim_is_weaker_than_its_push }
 import ./src/geometry { is_zero }
 import ./thumbs {
-  Button, Control, Controls, Hand, Rest, Screen, Zone, what_is_held_alike_has_barely_moved,
-  what_is_held_alike_reads_alike,
+  Button, Control, Controls, Hand, Rest, Screen, Zone, what_is_down_is_owned,
+  what_is_held_alike_has_barely_moved, what_is_held_alike_reads_alike,
 }
 
 // In all the changes that a caller has taken or has yet to take, each button's presses and releases
@@ -22,6 +22,8 @@ pub proof fn letting_go_stops_everything(controls: Controls, button: Button, nam
 
   claim not ends_pressed(controls.history(), button)
   claim controls.tilt(name).x == 0.0 and controls.tilt(name).y == 0.0
+
+  what_is_down_is_owned(controls, button)  // This saves a long search.
 }
 
 // Controls claims that a layout change stops each held stick that it disturbs, and that nothing but

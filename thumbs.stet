@@ -744,6 +744,14 @@ proof fn the_same_grips_press_the_same(now: Controls, before: Controls) {
   }
 }
 
+internal proof fn what_is_down_is_owned(controls: Controls, pressable: Button) {
+  claim if controls.is_down(pressable) {
+    any finger: Int { controls.owned_by(finger) is not none }
+  }
+
+  prove every finger, _ in controls.grips { controls.owned_by(finger) is not none }
+}
+
 // Whether the same fingers own the control of this name, and hold it just as they did.
 internal spec fn Controls.holds_alike(self, before: Controls, name: Str) -> Bool {
   every finger: Int {
