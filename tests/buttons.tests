@@ -1,8 +1,9 @@
 import thumbs { BadPosition, Button, Control, Controls, DuplicateName }
-import ./helpers { at, phone }
+import ./helpers { at, phone, real_phone, rover }
 
 const jump = Button.button("jump")
 const fire = Button.button("fire")
+const horn = Button.button("horn")
 
 // Each has a radius of 50 pixels, and reaches 40 more.
 fn two_buttons() -> Controls {
@@ -58,6 +59,43 @@ test "two fingers on one button make one press, which the last of them releases"
   expect controls.take_changes() == [:pressed(jump)]
   controls.lift(2)
   expect controls.take_changes() == [:released(jump, :lifted)]
+}
+
+fn two_fingers_on_horn() -> Controls {
+  var controls = Controls(rover, real_phone)
+  controls.touch(1, 666.0, 324.0)
+  controls.touch(2, 670.0, 324.0)
+  expect controls.take_changes() == [:pressed(horn)]
+  controls
+}
+
+test "a shared button is released as lifted if its last finger lifts, though the first was canceled" {
+  var controls = two_fingers_on_horn()
+  controls.cancel(1)
+  expect controls.take_changes().is_empty()
+  controls.lift(2)
+  expect controls.take_changes() == [:released(horn, :lifted)]
+}
+
+test "a shared button is released as canceled if its last finger is, though the first lifted" {
+  var controls = two_fingers_on_horn()
+  controls.lift(1)
+  controls.cancel(2)
+  expect controls.take_changes() == [:released(horn, :canceled)]
+}
+
+test "a finger that never landed is ignored, though its position is still checked" {
+  var controls = Controls(rover, real_phone)
+  controls.touch(1, 666.0, 324.0)
+  expect controls.take_changes() == [:pressed(horn)]
+  shapes = controls.shapes()
+  controls.move(7, 756.0, 288.0)
+  controls.lift(7)
+  controls.cancel(7)
+  expect controls.take_changes().is_empty() and controls.owned_by(1) == "horn"
+  expect controls.move(7, F64.nan(), 288.0) fails BadPosition { .. }
+  expect controls.take_changes().is_empty() and controls.shapes() == shapes
+  expect controls.owned_by(1) == "horn" and controls.owned_by(7) is none
 }
 
 test "a canceled touch releases once, even if a lift follows" {

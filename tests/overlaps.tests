@@ -1,5 +1,5 @@
 import thumbs { Button, Change, Control, Controls, Place }
-import ./helpers { center, real_phone }
+import ./helpers { center, real_phone, rover }
 
 const a = Button.button("a")
 const b = Button.button("b")
@@ -57,6 +57,17 @@ test "a roll onto the top button still has to be clearly nearer to it" {
     controls.move(1, x, 195.0)
     expect controls.owned_by(1) == name
   }
+}
+
+test "a thumb rolls onto a button of its group that's covered, where a landing gets the cover" {
+  cover = thumbs.button("cover", rover[2].place, diameter: 20.0)
+  var controls = Controls(rover + [cover], real_phone)
+  controls.touch(1, 666.0, 324.0)
+  controls.move(1, 756.0, 288.0)
+  expect controls.take_changes()
+    == [:pressed(:button("horn")), :released(:button("horn"), :moved), :pressed(:button("lamp"))]
+  controls.touch(2, 756.0, 288.0)
+  expect controls.take_changes() == [:pressed(:button("cover"))]
 }
 
 test "a held stick covers a button where it's laid out, and not where it has floated" {

@@ -105,6 +105,20 @@ test "a change of hands ends them if the zone moves" {
   expect controls.take_changes().is_empty()
 }
 
+test "an inset that moves only a zone by 0.001 pixels ends them, even in ten steps" {
+  var controls = holding_down(Zone { left: 0.3, right: 0.7 })
+  var twin = copy controls
+  for step in 1..=10 {
+    controls.set_screen(Screen { ..controls.screen, insets: Insets { top: 0.0001 * F64(step) } })
+  }
+
+  expect controls.is_down(:button("down"))
+  controls.move(1, 422.0, 210.0)
+  expect controls.take_changes().is_empty() and controls.owned_by(1) == "down"
+  twin.move(1, 422.0, 210.0)
+  expect twin.take_changes() == [:released(:button("down"), :moved), :pressed(:button("up"))]
+}
+
 // The drawn cases count whole pixels of the device, so they can tell exactly what has moved. The
 // package is given lengths in a larger or a smaller unit, which rounds them.
 data Device { width: Int, height: Int, unit: F64, density: Density }

@@ -148,6 +148,15 @@ test "a trim does nothing while the layout lacks its stick, and applies when tha
   expect is_near(controls.tilt("drive"), 0.1, 0.5)
 }
 
+test "a trim that's set for a button's name applies once a stick has that name" {
+  var controls = Controls(rover, real_phone)
+  controls.set_trim("horn", 0.2)
+  controls.set_layout([thumbs.stick("horn", lower_left)])
+  controls.touch(1, 144.0, 270.0)
+  controls.move(1, 144.0, 230.4)
+  expect is_near(controls.tilt("horn"), 0.2, 0.5)
+}
+
 test "a trim does nothing to another stick, or to a button" {
   var controls = trimmed_rover(0.1)
   controls.set_layout(

@@ -1,4 +1,5 @@
 import thumbs { BadZone, Control, Controls, Hand, Insets, Place, Rectangle, Screen, Zone, ZoneHint }
+import vectors { vec2 }
 import ./helpers {
   center, got_at, is_near, left_half, lower_left, real_phone, right_half, rover, zoned_rover,
 }
@@ -128,6 +129,20 @@ test "a zone replaces the reach, but the face still counts" {
   expect got_at(Controls(rover, upright), 250.0, 600.0) == "drive"
   expect got_at(controls, 210.0, 700.0) == "drive"
   expect got_at(controls, 190.0, 774.0) == "horn"
+}
+
+test "a new reach stops a stick, even though its zone leaves the reach unused" {
+  var controls = zoned_rover()
+  controls.touch(1, 210.0, 250.0)
+  controls.move(1, 210.0, 150.0)
+  expect is_near(controls.tilt("drive"), 0.0, 1.0)
+  controls.set_layout([thumbs.stick("drive", lower_left, reach: 10.0), rover[1], rover[2]])
+  expect controls.owned_by(1) == "drive" and controls.tilt("drive") == vec2(0.0, 0.0)
+  controls.move(1, 210.0, 140.0)
+  expect controls.owned_by(1) == "drive" and controls.tilt("drive") == vec2(0.0, 0.0)
+  controls.lift(1)
+  controls.touch(1, 400.0, 100.0)
+  expect controls.owned_by(1) == "drive"
 }
 
 test "a zone keeps clear of a notch, for either hand" {
