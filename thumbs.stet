@@ -2,6 +2,8 @@
 
 pub module
 
+part src/controls, src/specs/thumbs, src/proofs/thumbs
+
 import vectors { Vec2, vec2 }
 import ./src/geometry {
   Coordinate, Point, is_inside, is_possible, is_same_spot, is_zero, near_one_spot_is_near,
@@ -298,43 +300,6 @@ pub fn Controls.set_trim(edit self, name: Str, trim: F64) fails BadTrim {
 // Returns the trim that was last set for this name, or 0 if none was.
 pub fn Controls.trim(self, name: Str) -> Trim { @trims.get(name) else 0.0 }
 
-fn Controls.rearrange(
-  edit self,
-  controls: [Control],
-  zones: Map<Text, Zone>,
-  screen: Screen,
-  hand: Hand,
-) {
-  proved require has_unique_names(controls), are_valid(zones)
-
-  claim @spares_the_unchanged(old self)
-
-  is_same_glass = screen.width == @screen.width and screen.height == @screen.height
-  placed = List.filled_by(controls.size, at => {
-    steadied(place_on(screen, hand, controls[at], zones.get(controls[at].name)), @placed, at)
-  })
-
-  prove every i, control in controls {
-    every was in @placed {
-      if was.is_left_by(place_on(screen, hand, control, zones.get(control.name))) {
-        placed[i].is_like(was)
-      }
-    }
-  }
-
-  prove every _, held in @grips {
-    every was in @placed { was.name != held.control.name or was == held.control }
-  }
-
-  @grips = carried_over(@grips, @placed, placed, is_same_glass)
-  @placed = placed
-  @controls = controls
-  @zones = zones
-  @screen = screen
-  @hand = hand
-  @presses.settle(held_buttons(@grips), :layout_changed)
-}
-
 // A finger lands. Ask `owned_by` whether it got a control. If it's already down, then its lift was
 // lost, and the earlier touch is canceled first.
 pub fn Controls.touch(edit self, finger: Int, x: F64, y: F64) fails BadPosition {
@@ -405,10 +370,6 @@ pub fn Controls.touch(edit self, finger: Int, x: F64, y: F64) fails BadPosition 
 
   @grips[finger] = Grip(control, point)
   @presses.settle(held_buttons(@grips), :lifted)
-}
-
-fn Controls.is_on_rest(self, point: Point) -> Bool {
-  @rests.any(rest => rest.area_on(@screen, @hand).contains(point))
 }
 
 // A finger moves. One that owns nothing is ignored, so it's safe to pass on a hovering mouse.
@@ -484,12 +445,6 @@ pub fn Controls.cancel_all(edit self) {
   @presses.settle([], :canceled)
 }
 
-fn Controls.let_go(edit self, finger: Int, cause: Cause) {
-  _ = @grips.swap_remove(finger)
-  _ = @resting.swap_remove(finger)
-  @presses.settle(held_buttons(@grips), cause)
-}
-
 // Returns the presses and releases since the last call, oldest first. They're kept until they're
 // taken, so even a tap that begins and ends between two frames is reported.
 pub fn Controls.take_changes(edit self) -> List<Change> {
@@ -552,375 +507,4 @@ pub fn Controls.zone_hints(self) -> List<ZoneHint> {
 // Returns where the rests lie, in the order that they were given.
 pub fn Controls.rest_hints(self) -> List<Rectangle> {
   @rests.map(rest => rest.area_on(@screen, @hand))
-}
-
-fn Controls.grip_on(self, name: Str) -> read Grip? {
-  claim (result is not none) == any finger: Int { @owned_by(finger) == name }
-  claim if result is some(found) {
-    found.control.name == name and any _, held in @grips { identical(held, found) }
-  }
-
-  for _, held in @grips {
-    if held.control.name == name { return held }
-  }
-
-  none
-}
-
-fn held_buttons(grips: Map<Int, Grip>) -> List<Button> {
-  claim every pressable: Button { result.has(pressable) == is_held(grips, pressable) }
-
-  grips.values().flat_map(held => held.buttons())
-}
-
-fn carried_over(
-  grips: Map<Int, Grip>,
-  before: [Placed],
-  placed: [Placed],
-  is_same_glass: Bool,
-) -> Map<Int, Grip> {
-  proved require every _, held in grips { held.hold.suits(held.control) }
-  proved require every control in placed { control.is_in_range() }
-
-  claim every finger: Int {
-    identical(
-      result.get(finger),
-      if grips.get(finger) is some(held) {
-        held.carried_over(before, placed, is_same_glass)
-      } else {
-        none
-      },
-    )
-  }
-
-  var kept = Map<Int, Grip>()
-  for finger, held in grips {
-    if held.carried_over(before, placed, is_same_glass) is some(carried) { kept[finger] = carried }
-  }
-
-  kept
-}
-
-fn check_names(controls: [Control]) {
-  claim succeeds == has_unique_names(controls)
-
-  for at, control in controls {
-    if controls[..at].any(earlier => earlier.name == control.name) {
-      fail DuplicateName { name: control.name }
-    }
-  }
-}
-
-fn checked_point(x: F64, y: F64) -> Point {
-  if Coordinate.of(x) is none or Coordinate.of(y) is none { fail BadPosition { x, y } }
-  vec2(x, y)
-}
-
-// Every change that has been taken, and then those that are waiting to be.
-internal spec fn Controls.history(self) -> [Change] { @presses.taken + @presses.pending }
-
-// What the thumb alone makes a stick read.
-internal spec fn Controls.untrimmed_tilt(self, name: Str) -> Vec2<F64> {
-  if @grip_on(name) is some(held) and held.hold is :stick(lever) {
-    lever.tilt()
-  } else {
-    Vec2.zero()
-  }
-}
-
-spec fn Controls.has_stick(self, name: Str) -> Bool {
-  any control in @controls { control.name == name and control.kind is :stick(_) }
-}
-
-internal spec fn Controls.is_a_resting_spot(self, point: Point) -> Bool {
-  (any rest in @rests { is_inside(rest.area_on(@screen, @hand), point) })
-    and every control in @placed { not covers(control, point) }
-}
-
-// Whether a control of this name has a zone, and the point is outside both that and its face.
-internal spec fn Controls.is_outside_zone_and_face(self, name: Str, point: Point) -> Bool {
-  @zones.has(name) and every control in @placed {
-    control.name != name
-      or not (covers(control, point)
-        or (control.zone is some(zone) and zone.area is some(area) and is_inside(area, point)))
-  }
-}
-
-spec fn Controls.is_open_to(self, finger: Int, control: Placed) -> Bool {
-  control.kind is :button(_)
-    or every other: Int { other == finger or @owned_by(other) != control.name }
-}
-
-spec fn Controls.keeps_sticks(self, before: Controls) -> Bool {
-  every finger: Int {
-    if before.owned_by(finger) is some(name) and before.has_stick(name) and @has_stick(name) {
-      @owned_by(finger) == name
-    }
-  }
-}
-
-// Whether the finger owns a stick that a layout change has stopped.
-internal spec fn Controls.has_stopped_stick(self, finger: Int) -> Bool {
-  @grips.get(finger) is some(held) and held.hold is :stick(lever) and lever.thumb is none
-}
-
-spec fn Controls.keeps_sticks_stopped(self, before: Controls) -> Bool {
-  every finger: Int {
-    if before.has_stopped_stick(finger) { @has_stopped_stick(finger) or @owned_by(finger) is none }
-  }
-}
-
-// Whether the layout is the same, and every other finger has the same grip on the same control,
-// and rests just if it did.
-spec fn Controls.leaves_others_alone(self, before: Controls, finger: Int) -> Bool {
-  identical(@controls, before.controls) and every other: Int {
-    other == finger
-      or (identical(@grips.get(other), before.grips.get(other))
-        and @is_resting(other) == before.is_resting(other))
-  }
-}
-
-spec fn Controls.starts_nothing(self, before: Controls) -> Bool {
-  (every pressable: Button {
-    if @is_down(pressable) { before.is_down(pressable) }
-  })
-    and every name: Text {
-      is_zero(@tilt(name)) or identical(@tilt(name), before.tilt(name))
-    }
-}
-
-// Where today's screen, hand and zones would put a control that was placed afresh.
-internal spec fn Controls.place_of(self, control: Control) -> Placed {
-  place_on(@screen, @hand, control, @zones.get(control.name))
-}
-
-// Whether the control is in both layouts, on glass of the same size, and its place is now where it
-// lay, to within rounding.
-internal spec fn Controls.has_unchanged(self, before: Controls, control: Control) -> Bool {
-  @has(control)
-    and before.has(control)
-    and @has_same_glass(before)
-    and any was in before.placed { was.is_left_by(@place_of(control)) }
-}
-
-spec fn Controls.has_same_glass(self, before: Controls) -> Bool {
-  @screen.width == before.screen.width and @screen.height == before.screen.height
-}
-
-internal spec fn Controls.has(self, control: Control) -> Bool {
-  any laid_out in @controls { identical(laid_out, control) }
-}
-
-spec fn Controls.spares_the_unchanged(self, before: Controls) -> Bool {
-  every finger: Int {
-    every control in @controls {
-      if before.owned_by(finger) == control.name and @has_unchanged(before, control) {
-        @has_same_grip(before, finger)
-      }
-    }
-  }
-}
-
-// Whether the finger holds just what it did. Only its control's zone and whether it can roll may
-// differ.
-spec fn Controls.has_same_grip(self, before: Controls, finger: Int) -> Bool {
-  was = before.grips.get(finger) else return false
-  now = @grips.get(finger) else return false
-  identical(now.control, Placed { ..was.control, zone: now.control.zone })
-    and (identical(now.hold, was.hold) or (now.hold is :button(_) and was.hold is :button(_)))
-}
-
-spec fn Controls.has_same_grips(self, before: Controls) -> Bool {
-  every finger: Int {
-    if @grips.has(finger) or before.grips.has(finger) { @has_same_grip(before, finger) }
-  }
-}
-
-proof fn the_same_grips_press_the_same(now: Controls, before: Controls) {
-  require now.has_same_grips(before)
-
-  claim every pressable: Button {
-    now.presses.down.has(pressable) == before.presses.down.has(pressable)
-  }
-}
-
-internal proof fn what_is_down_is_owned(controls: Controls, pressable: Button) {
-  claim if controls.is_down(pressable) {
-    any finger: Int { controls.owned_by(finger) is not none }
-  }
-
-  prove every finger, _ in controls.grips { controls.owned_by(finger) is not none }
-}
-
-// Whether the same fingers own the control of this name, and hold it just as they did.
-internal spec fn Controls.holds_alike(self, before: Controls, name: Str) -> Bool {
-  every finger: Int {
-    (@owned_by(finger) == name) == (before.owned_by(finger) == name)
-      and (@owned_by(finger) != name or @has_same_grip(before, finger))
-  }
-}
-
-internal proof fn what_is_held_alike_reads_alike(now: Controls, before: Controls, name: Text) {
-  spec is_alike = now.holds_alike(before, name)
-
-  claim if is_alike and identical(now.trim(name), before.trim(name)) {
-    identical(now.tilt(name), before.tilt(name))
-  }
-
-  claim if is_alike { now.is_down(:button(name)) == before.is_down(:button(name)) }
-  claim if is_alike {
-    every way: Direction {
-      now.is_down(:pad(name, way)) == before.is_down(:pad(name, way))
-    }
-  }
-}
-
-internal proof fn what_is_held_alike_has_barely_moved(
-  now: Controls,
-  before: Controls,
-  control: Control,
-  finger: Int,
-) {
-  spec is_alike = now.has(control)
-    and before.has(control)
-    and now.owned_by(finger) == control.name
-    and now.has_same_grip(before, finger)
-  spec to = now.place_of(control).circle.center
-  spec from = before.place_of(control).circle.center
-
-  claim if is_alike { (to - from).x.abs() < 1e-3 and (to - from).y.abs() < 1e-3 }
-
-  if is_alike and now.grips.get(finger) is some(held) {
-    spec at = held.control.circle.center
-    prove is_same_spot(at, to)
-    prove is_same_spot(at, from)
-    near_one_spot_is_near(at, to, from)
-  }
-}
-
-spec fn Controls.ends_rolls_in_changed_groups(self, before: Controls) -> Bool {
-  every finger, held in @grips {
-    if held.hold is :button(can_roll) {
-      can_roll
-        == (before.grips.get(finger) is some(was)
-          and was.hold is :button(true)
-          and group_of(@placed, held.control) == group_of(before.placed, held.control))
-    }
-  }
-}
-
-// Whether each thumb that could roll still can, if a new screen or hand has left the buttons of its
-// group where they lay, and their zones too.
-spec fn Controls.spares_unmoved_groups(self, before: Controls) -> Bool {
-  every finger, was in before.grips {
-    if was.hold is :button(true) and @has_unmoved(before, was.control.kind) {
-      @grips.get(finger) is some(now) and now.hold is :button(true)
-    }
-  }
-}
-
-spec fn Controls.has_unmoved(self, before: Controls, kind: Kind) -> Bool {
-  @has_same_glass(before) and every i, control in before.controls {
-    fresh = @place_of(control)
-    control.kind != kind
-      or (before.placed[i].is_left_by(fresh) and before.placed[i].has_zone_of(fresh))
-  }
-}
-
-proof fn unmoved_groups_are_spared(now: Controls, before: Controls) {
-  require identical(now.controls, before.controls)
-  require now.spares_the_unchanged(before), now.ends_rolls_in_changed_groups(before)
-  require every i, control in now.controls {
-    if before.placed[i].is_left_by(now.place_of(control)) {
-      now.placed[i].is_like(before.placed[i])
-    }
-  }
-
-  require every i, control in now.controls {
-    if before.placed[i].has_zone_of(now.place_of(control)) {
-      now.placed[i].zone == before.placed[i].zone
-    }
-  }
-
-  claim now.spares_unmoved_groups(before)
-
-  prove every finger, was in before.grips {
-    if was.hold is :button(true) and now.has_unmoved(before, was.control.kind) {
-      now.has_same_grip(before, finger)
-    }
-  }
-
-  prove every _, held in now.grips {
-    if now.has_unmoved(before, held.control.kind) {
-      group_of(now.placed, held.control) == group_of(before.placed, held.control)
-    }
-  } by {
-    if now.has_unmoved(before, held.control.kind) {
-      only_its_own_buttons_change_a_group(now.placed, before.placed, held.control)
-    }
-  }
-}
-
-// Whether each finger that owns a control had it before, and either it lies as it did on the same
-// glass, or it's a stick that has been stopped.
-spec fn Controls.lets_go_of_the_changed(self, before: Controls) -> Bool {
-  every finger, held in @grips {
-    before.owned_by(finger) == held.control.name
-      and ((@has_same_glass(before) and @has_same_grip(before, finger))
-        or @has_stopped_stick(finger))
-  }
-}
-
-// Whether a finger's stick or pad reads the way that the finger is from its center. The hand plays
-// no part in this.
-spec fn Controls.points_toward(self, finger: Int, thumb: Point) -> Bool {
-  held = @grips.get(finger) else return true
-  name = held.control.name
-  match held.hold {
-    :stick(lever) => lever.points_toward(thumb, @tilt(name), @trim(name))
-    :pad(rocker) => rocker.points_toward(thumb) and every direction: Direction {
-      @is_down(:pad(name, direction)) == rocker.presses(direction)
-    }
-    :button(_) => true
-  }
-}
-
-// Whether a finger that's in its control's dead zone has left a stick at zero, and has pressed no
-// direction of a pad that wasn't down already.
-spec fn Controls.respects_the_dead_zone(self, before: Controls, finger: Int, thumb: Point) -> Bool {
-  held = @grips.get(finger) else return true
-  name = held.control.name
-  match held.hold {
-    :stick(lever) => not lever.is_in_dead_zone(thumb) or is_zero(@tilt(name))
-    :pad(rocker) => not rocker.is_in_dead_zone(thumb) or every direction: Direction {
-      if @is_down(:pad(name, direction)) { before.is_down(:pad(name, direction)) }
-    }
-    :button(_) => true
-  }
-}
-
-spec fn Controls.reports(self, before: Controls, cause: Cause) -> Bool {
-  @presses.reports_only_differences(before.presses, cause)
-}
-
-spec fn are_valid(zones: Map<Text, Zone>) -> Bool {
-  every _, zone in zones {
-    0.0 <= zone.left < zone.right <= 1.0 and 0.0 <= zone.top < zone.bottom <= 1.0
-  }
-}
-
-spec fn have_sizes(rests: [Rest]) -> Bool {
-  every rest in rests { rest.width > 0.0 and rest.height > 0.0 }
-}
-
-spec fn is_held(grips: Map<Int, Grip>, pressable: Button) -> Bool {
-  any _, held in grips { held.presses(pressable) }
-}
-
-spec fn only_buttons_are_shared(grips: Map<Int, Grip>) -> Bool {
-  every finger, held in grips {
-    every other, rival in grips {
-      finger == other or held.control.name != rival.control.name or held.hold is :button(_)
-    }
-  }
 }
