@@ -1,4 +1,10 @@
 // Makes sticks, direction pads and buttons out of bare glass.
+//
+// This file has all that a caller uses. List your controls with `stick`, `pad` and `button`, and
+// make a `Controls` of them. Pass it each touch, and on each frame read it and draw its shapes.
+//
+// The `claim` lines are proved guarantees, which you can skip on a first reading. Their terms are
+// defined in src/specs/thumbs.stet, and proved.stet has the laws that span several calls.
 
 pub module
 
@@ -18,78 +24,7 @@ import ./src/presses { Presses, with_no_differences_nothing_is_reported }
 import ./src/shapes { shapes_of }
 import ./src/stick as sticks { is_within_full_tilt }
 
-pub type Millimeters = layout.Millimeters
-pub type Diameter = layout.Diameter
-pub type Reach = layout.Reach
-pub type Pixels = layout.Pixels
-pub type Density = layout.Density
-pub type Insets = layout.Insets
-pub type Screen = layout.Screen
-pub type Hand = layout.Hand
-pub type Anchor = layout.Anchor
-pub type Place = layout.Place
-pub type Kind = layout.Kind
-pub type Control = layout.Control
-pub type Zone = layout.Zone
-pub type Rest = layout.Rest
-pub type Stick = sticks.Stick
-pub type Centering = sticks.Centering
-pub type DeadZone = sticks.DeadZone
-pub type Trim = sticks.Trim
-pub type Pad = pads.Pad
-pub type Ways = pads.Ways
-pub type Direction = presses.Direction
-pub type Button = presses.Button
-pub type Cause = presses.Cause
-pub type Change = presses.Change
-pub type Outline = shapes.Outline
-pub type Part = shapes.Part
-pub type Shape = shapes.Shape
-pub type ZoneHint = shapes.ZoneHint
-pub type Rectangle = geometry.Rectangle
-
-// Two controls in a layout have the same name.
-pub data DuplicateName { name: Text }
-
-DuplicateName is Shown {
-  fn text(self) -> Text { "the layout has two controls named {@name}" }
-}
-
-// The zone for the control of this name has an edge outside 0 to 1, or no width or height.
-pub data BadZone { name: Text }
-
-BadZone is Shown {
-  fn text(self) -> Text {
-    "the zone of {@name} needs edges from 0 to 1, and a positive width and height"
-  }
-}
-
-// The rest at this index has no positive width and height.
-pub data BadRest { index: Int }
-
-BadRest is Shown {
-  fn text(self) -> Text {
-    "the rest at index {@index} needs a positive width and height"
-  }
-}
-
-// A trim is outside -0.25 to 0.25, or is NaN.
-pub data BadTrim { name: Text, trim: F64 }
-
-BadTrim is Shown {
-  fn text(self) -> Text {
-    "the trim of {@name} has to be from -0.25 to 0.25, not {@trim}"
-  }
-}
-
-// A touch's position is infinite, NaN or over a billion pixels away.
-pub data BadPosition { x: F64, y: F64 }
-
-BadPosition is Shown {
-  fn text(self) -> Text {
-    "the touch at ({@x}, {@y}) isn't within a billion pixels of the screen"
-  }
-}
+// ## Describing a layout
 
 // The default reach is 25, so that a floating stick can be found without looking. For a fixed stick
 // it's 6, since that tilts at once toward wherever it's touched.
@@ -127,6 +62,8 @@ pub fn button(
 ) -> Control {
   Control { name, kind: :button(group), place, diameter, reach }
 }
+
+// ## The controls on the screen
 
 // A layout, and the fingers that are on it. A finger is any number that stays the same from when
 // it lands until it lifts, such as a browser's pointer id.
@@ -212,93 +149,7 @@ pub fn Controls.new(controls: [Control], screen: Screen, hand: Hand = :right) ->
   Controls { controls, screen, hand, placed }
 }
 
-// These three can be called at any time, even on every frame. A control that stays just as it was,
-// on a screen of the same width and height, isn't disturbed. Any other button or pad is released,
-// and its finger then owns nothing. Any other stick stays with its finger, and reads zero until
-// that touch ends. A finger whose group of buttons has changed in any way rolls no more. A move of
-// less than 0.001 pixels can go unnoticed.
-pub fn Controls.set_layout(edit self, controls: [Control]) fails DuplicateName {
-  claim succeeds == has_unique_names(controls)
-  claim if succeeds { identical(@controls, controls) } else { identical(self, old self) }
-  claim @reports(old self, :layout_changed)
-
-  check_names(controls)
-  @rearrange(controls, @zones, @screen, @hand)
-}
-
-pub fn Controls.set_screen(edit self, screen: Screen) {
-  claim identical(@screen, screen)
-  claim @reports(old self, :layout_changed)
-  claim @spares_unmoved_groups(old self)
-
-  @rearrange(@controls, @zones, screen, @hand)
-  proof unmoved_groups_are_spared(self, old self)
-}
-
-pub fn Controls.set_hand(edit self, hand: Hand) {
-  claim @hand == hand
-  claim @reports(old self, :layout_changed)
-  claim @spares_unmoved_groups(old self)
-
-  @rearrange(@controls, @zones, @screen, hand)
-  proof unmoved_groups_are_spared(self, old self)
-}
-
-// Replaces all the zones, which are keyed by their controls' names. One whose name isn't in the
-// layout does nothing until it is. This disturbs no control, but a finger rolls no more if it
-// changes the zone of a button in that finger's group.
-pub fn Controls.set_zones(edit self, zones: Map<Text, Zone>) fails BadZone {
-  claim succeeds == are_valid(zones)
-  claim if succeeds { identical(@zones, zones) } else { identical(self, old self) }
-  claim @has_same_grips(old self)
-  claim every pressable: Button { @is_down(pressable) == (old self).is_down(pressable) }
-  claim @history() == (old self).history()
-
-  for name, zone in zones {
-    if not zone.is_valid() { fail BadZone { name } }
-  }
-
-  @rearrange(@controls, zones, @screen, @hand)
-  prove every i in 0..@placed.size { @placed[i].is_like((old @placed)[i]) }
-  proof the_same_grips_press_the_same(self, old self)
-  proof with_no_differences_nothing_is_reported(@presses, old @presses, :layout_changed)
-}
-
-// Replaces all the rests. They only matter to a finger as it lands, so this changes nothing for one
-// that's down.
-pub fn Controls.set_rests(edit self, rests: [Rest]) fails BadRest {
-  claim succeeds == have_sizes(rests)
-  claim if succeeds { identical(@rests, rests) } else { identical(self, old self) }
-  claim identical(@grips, old @grips) and identical(@presses, old @presses)
-
-  for index, rest in rests {
-    if not (rest.width > 0.0 and rest.height > 0.0) { fail BadRest { index } }
-  }
-
-  @rests = rests
-}
-
-// Replaces the trim of whichever stick has this name, now or in a later layout. A positive one
-// steers to the right, for either hand. It shows in `tilt` at once, and isn't a layout change.
-pub fn Controls.set_trim(edit self, name: Str, trim: F64) fails BadTrim {
-  claim succeeds == (-0.25 <= trim <= 0.25)
-  claim if succeeds { identical(@trim(name), trim) } else { identical(self, old self) }
-  claim every other: Text {
-    other == name or identical(@trim(other), (old self).trim(other))
-  }
-
-  claim identical(@grips, old @grips) and identical(@presses, old @presses)
-  claim every other: Text {
-    other == name or identical(@tilt(other), (old self).tilt(other))
-  }
-
-  claim identical(@untrimmed_tilt(name), (old self).untrimmed_tilt(name))
-
-  @trims[name] = Trim.of(trim) else fail BadTrim { name, trim }
-}
-
-// Returns the trim that was last set for this name, or 0 if none was.
-pub fn Controls.trim(self, name: Str) -> Trim { @trims.get(name) else 0.0 }
+// ## Passing on touches
 
 // A finger lands. Ask `owned_by` whether it got a control. If it's already down, then its lift was
 // lost, and the earlier touch is canceled first.
@@ -445,16 +296,7 @@ pub fn Controls.cancel_all(edit self) {
   @presses.settle([], :canceled)
 }
 
-// Returns the presses and releases since the last call, oldest first. They're kept until they're
-// taken, so even a tap that begins and ends between two frames is reported.
-pub fn Controls.take_changes(edit self) -> List<Change> {
-  claim (old self).history() == old @presses.taken + result and @presses.pending.is_empty()
-  claim @history() == (old self).history()
-
-  @presses.take_changes()
-}
-
-pub fn Controls.is_down(self, pressable: Button) -> Bool { @presses.down.has(pressable) }
+// ## Reading the controls
 
 // Returns how a stick is pushed, with x rightward, y upward and a length of at most 1. It's zero if
 // no finger is on the stick, or the layout has no such stick. Its trim is added to x: all of it at
@@ -484,12 +326,25 @@ pub fn Controls.tilt(self, name: Str) -> Vec2<F64> {
   }
 }
 
+// Returns the presses and releases since the last call, oldest first. They're kept until they're
+// taken, so even a tap that begins and ends between two frames is reported.
+pub fn Controls.take_changes(edit self) -> List<Change> {
+  claim (old self).history() == old @presses.taken + result and @presses.pending.is_empty()
+  claim @history() == (old self).history()
+
+  @presses.take_changes()
+}
+
+pub fn Controls.is_down(self, pressable: Button) -> Bool { @presses.down.has(pressable) }
+
 // Returns the name of the control that a finger owns. If there's none, the app is free to use that
 // finger for something else, unless it's resting.
 pub fn Controls.owned_by(self, finger: Int) -> Str? { (try @grips.get(finger)).control.name }
 
 // Whether a finger landed on a rest, and on no control's face. That lasts until its touch ends.
 pub fn Controls.is_resting(self, finger: Int) -> Bool { @resting.has(finger) }
+
+// ## Drawing
 
 // Returns what to draw, from back to front, with the controls in the layout's order.
 pub fn Controls.shapes(self) -> List<Shape> {
@@ -508,3 +363,176 @@ pub fn Controls.zone_hints(self) -> List<ZoneHint> {
 pub fn Controls.rest_hints(self) -> List<Rectangle> {
   @rests.map(rest => rest.area_on(@screen, @hand))
 }
+
+// ## Changing the layout
+
+// These three can be called at any time, even on every frame. A control that stays just as it was,
+// on a screen of the same width and height, isn't disturbed. Any other button or pad is released,
+// and its finger then owns nothing. Any other stick stays with its finger, and reads zero until
+// that touch ends. A finger whose group of buttons has changed in any way rolls no more. A move of
+// less than 0.001 pixels can go unnoticed.
+pub fn Controls.set_layout(edit self, controls: [Control]) fails DuplicateName {
+  claim succeeds == has_unique_names(controls)
+  claim if succeeds { identical(@controls, controls) } else { identical(self, old self) }
+  claim @reports(old self, :layout_changed)
+
+  check_names(controls)
+  @rearrange(controls, @zones, @screen, @hand)
+}
+
+pub fn Controls.set_screen(edit self, screen: Screen) {
+  claim identical(@screen, screen)
+  claim @reports(old self, :layout_changed)
+  claim @spares_unmoved_groups(old self)
+
+  @rearrange(@controls, @zones, screen, @hand)
+  proof unmoved_groups_are_spared(self, old self)
+}
+
+pub fn Controls.set_hand(edit self, hand: Hand) {
+  claim @hand == hand
+  claim @reports(old self, :layout_changed)
+  claim @spares_unmoved_groups(old self)
+
+  @rearrange(@controls, @zones, @screen, hand)
+  proof unmoved_groups_are_spared(self, old self)
+}
+
+// Replaces all the zones, which are keyed by their controls' names. One whose name isn't in the
+// layout does nothing until it is. This disturbs no control, but a finger rolls no more if it
+// changes the zone of a button in that finger's group.
+pub fn Controls.set_zones(edit self, zones: Map<Text, Zone>) fails BadZone {
+  claim succeeds == are_valid(zones)
+  claim if succeeds { identical(@zones, zones) } else { identical(self, old self) }
+  claim @has_same_grips(old self)
+  claim every pressable: Button { @is_down(pressable) == (old self).is_down(pressable) }
+  claim @history() == (old self).history()
+
+  for name, zone in zones {
+    if not zone.is_valid() { fail BadZone { name } }
+  }
+
+  @rearrange(@controls, zones, @screen, @hand)
+  prove every i in 0..@placed.size { @placed[i].is_like((old @placed)[i]) }
+  proof the_same_grips_press_the_same(self, old self)
+  proof with_no_differences_nothing_is_reported(@presses, old @presses, :layout_changed)
+}
+
+// Replaces all the rests. They only matter to a finger as it lands, so this changes nothing for one
+// that's down.
+pub fn Controls.set_rests(edit self, rests: [Rest]) fails BadRest {
+  claim succeeds == have_sizes(rests)
+  claim if succeeds { identical(@rests, rests) } else { identical(self, old self) }
+  claim identical(@grips, old @grips) and identical(@presses, old @presses)
+
+  for index, rest in rests {
+    if not (rest.width > 0.0 and rest.height > 0.0) { fail BadRest { index } }
+  }
+
+  @rests = rests
+}
+
+// ## Trimming a stick
+
+// Replaces the trim of whichever stick has this name, now or in a later layout. A positive one
+// steers to the right, for either hand. It shows in `tilt` at once, and isn't a layout change.
+pub fn Controls.set_trim(edit self, name: Str, trim: F64) fails BadTrim {
+  claim succeeds == (-0.25 <= trim <= 0.25)
+  claim if succeeds { identical(@trim(name), trim) } else { identical(self, old self) }
+  claim every other: Text {
+    other == name or identical(@trim(other), (old self).trim(other))
+  }
+
+  claim identical(@grips, old @grips) and identical(@presses, old @presses)
+  claim every other: Text {
+    other == name or identical(@tilt(other), (old self).tilt(other))
+  }
+
+  claim identical(@untrimmed_tilt(name), (old self).untrimmed_tilt(name))
+
+  @trims[name] = Trim.of(trim) else fail BadTrim { name, trim }
+}
+
+// Returns the trim that was last set for this name, or 0 if none was.
+pub fn Controls.trim(self, name: Str) -> Trim { @trims.get(name) else 0.0 }
+
+// ## Failures
+
+// Two controls in a layout have the same name.
+pub data DuplicateName { name: Text }
+
+DuplicateName is Shown {
+  fn text(self) -> Text { "the layout has two controls named {@name}" }
+}
+
+// The zone for the control of this name has an edge outside 0 to 1, or no width or height.
+pub data BadZone { name: Text }
+
+BadZone is Shown {
+  fn text(self) -> Text {
+    "the zone of {@name} needs edges from 0 to 1, and a positive width and height"
+  }
+}
+
+// The rest at this index has no positive width and height.
+pub data BadRest { index: Int }
+
+BadRest is Shown {
+  fn text(self) -> Text {
+    "the rest at index {@index} needs a positive width and height"
+  }
+}
+
+// A trim is outside -0.25 to 0.25, or is NaN.
+pub data BadTrim { name: Text, trim: F64 }
+
+BadTrim is Shown {
+  fn text(self) -> Text {
+    "the trim of {@name} has to be from -0.25 to 0.25, not {@trim}"
+  }
+}
+
+// A touch's position is infinite, NaN or over a billion pixels away.
+pub data BadPosition { x: F64, y: F64 }
+
+BadPosition is Shown {
+  fn text(self) -> Text {
+    "the touch at ({@x}, {@y}) isn't within a billion pixels of the screen"
+  }
+}
+
+// ## Types, which are described where they're defined
+
+pub type Control = layout.Control
+pub type Kind = layout.Kind
+pub type Stick = sticks.Stick
+pub type Centering = sticks.Centering
+pub type Pad = pads.Pad
+pub type Ways = pads.Ways
+
+pub type Place = layout.Place
+pub type Anchor = layout.Anchor
+pub type Zone = layout.Zone
+pub type Rest = layout.Rest
+pub type Screen = layout.Screen
+pub type Insets = layout.Insets
+pub type Hand = layout.Hand
+
+pub type Change = presses.Change
+pub type Button = presses.Button
+pub type Direction = presses.Direction
+pub type Cause = presses.Cause
+
+pub type Shape = shapes.Shape
+pub type Part = shapes.Part
+pub type Outline = shapes.Outline
+pub type ZoneHint = shapes.ZoneHint
+pub type Rectangle = geometry.Rectangle
+
+pub type Millimeters = layout.Millimeters
+pub type Diameter = layout.Diameter
+pub type Reach = layout.Reach
+pub type Pixels = layout.Pixels
+pub type Density = layout.Density
+pub type DeadZone = sticks.DeadZone
+pub type Trim = sticks.Trim
