@@ -220,7 +220,7 @@ pub fn Controls.touch(edit self, finger: Int, x: F64, y: F64) fails BadPosition 
   }
 
   @grips[finger] = Grip(control, point)
-  @presses.settle(held_buttons(@grips), :lifted)
+  @presses.press_all(held_buttons(@grips))
 }
 
 // A finger moves. One that owns nothing is ignored, so it's safe to pass on a hovering mouse.
