@@ -5,8 +5,8 @@ import ./src/presses { ends_pressed, takes_turns }
 import ./src/stick { a_trim_is_weaker_than_its_push }
 import ./src/geometry { is_zero }
 import ./thumbs {
-  Button, Control, Controls, Hand, Rest, Screen, Zone, what_is_down_is_owned,
-  what_is_held_alike_has_barely_moved, what_is_held_alike_reads_alike,
+  Button, Control, Controls, Hand, Rest, Screen, Zone, a_move_rolls_alike_after_a_change,
+  what_is_down_is_owned, what_is_held_alike_has_barely_moved, what_is_held_alike_reads_alike,
 }
 
 // In all the changes that a caller has taken or has yet to take, each button's presses and releases
@@ -190,7 +190,9 @@ pub fn a_layout_change_causes_no_roll(
   var twin = controls
   twin.move(finger, x, y)
   rearrange(edit controls, rearrangement)
+  spec changed = controls
   controls.move(finger, x, y)
+  proof a_move_rolls_alike_after_a_change(old controls, twin, changed, controls, finger, vec2(x, y))
   twin
 }
 

@@ -15,8 +15,8 @@ import ./src/geometry {
   Coordinate, Point, is_inside, is_possible, is_same_spot, is_zero, near_one_spot_is_near,
 }
 import ./src/grip {
-  Grip, covers, each_group_equals_itself, group_of, is_aimed_at, is_on_face,
-  only_its_own_buttons_change_a_group, rolls_by_the_rule, target,
+  Grip, covers, each_group_equals_itself, equal_groups_roll_alike, group_of, is_aimed_at,
+  is_on_face, only_its_own_buttons_change_a_group, rolls_by_the_rule, target,
 }
 import ./src/layout { Placed, has_unique_names, place_on, steadied }
 import ./src/pad as pads
@@ -80,18 +80,19 @@ pub type Controls {
   resting: Set<Int> = Set(),
   presses: Presses = Presses(),
 }
-  // A button is down exactly while some finger holds it.
-  claim every pressable: Button { @presses.down.has(pressable) == is_held(@grips, pressable) }
+  // The layout is valid, and `placed` has its controls in the same order.
   claim has_unique_names(@controls) and @placed.size == @controls.size
+  claim are_valid(@zones) and have_sizes(@rests)
   claim every i, control in @controls {
     @placed[i].name == control.name and identical(@placed[i].kind, control.kind)
   }
-  claim are_valid(@zones) and have_sizes(@rests)
   // Each control and its zone lie where today's screen and hand put them, to within rounding.
   claim every i, control in @controls {
     @placed[i].lies_at(place_on(@screen, @hand, control, @zones.get(control.name)))
   }
   claim every control in @placed { control.is_in_range() }
+  // A button is down exactly while some finger holds it.
+  claim every pressable: Button { @presses.down.has(pressable) == is_held(@grips, pressable) }
   // A finger never works a control by an earlier layout's size or settings.
   claim every _, held in @grips { held.fits(@placed) }
   claim only_buttons_are_shared(@grips)
@@ -157,39 +158,12 @@ pub fn Controls.touch(edit self, finger: Int, x: F64, y: F64) fails BadPosition 
   claim fails == not is_possible(x, y)
   claim if fails { identical(self, old self) }
   claim @leaves_others_alone(old self, finger)
-
   claim if succeeds { @is_resting(finger) == @is_a_resting_spot(vec2(x, y)) }
-
-  // Unless it rests, the finger gets the control that it was aimed at, if that isn't another
-  // finger's stick or pad.
-  claim every at, control in @placed {
-    if succeeds {
-      (@owned_by(finger) == control.name)
-        == (not @is_resting(finger)
-          and is_aimed_at(@placed, at, vec2(x, y))
-          and (old self).is_open_to(finger, control))
-    }
-  }
-
-  // It never gets a control that's drawn under one that it landed on.
-  claim every at, control in @placed {
-    if succeeds and covers(control, vec2(x, y)) {
-      every under in 0..at { @owned_by(finger) != @placed[under].name }
-    }
-  }
-
+  claim if succeeds { @gets_what_it_was_aimed_at(old self, finger, vec2(x, y)) }
+  claim if succeeds { @gets_nothing_hidden(finger, vec2(x, y)) }
+  claim if succeeds { @starts_afresh(finger, vec2(x, y)) }
   claim if succeeds { @points_toward(finger, vec2(x, y)) }
   claim if succeeds { @respects_the_dead_zone(old self, finger, vec2(x, y)) }
-  claim if succeeds and @grips.get(finger) is some(held) and held.hold is :stick(lever) {
-    lever.base.center
-      == if lever.stick.centering == :fixed { held.control.circle.center } else { vec2(x, y) }
-  }
-
-  // A new touch starts afresh, whatever a layout change did to the last one.
-  claim if succeeds { not @has_stopped_stick(finger) }
-  claim if succeeds and @grips.get(finger) is some(held) and held.hold is :button(can_roll) {
-    can_roll
-  }
 
   // A floating stick reads zero at the moment that it's touched.
   claim every control in @controls {
@@ -235,13 +209,7 @@ pub fn Controls.move(edit self, finger: Int, x: F64, y: F64) fails BadPosition {
   }
 
   claim if succeeds { @respects_the_dead_zone(old self, finger, vec2(x, y)) }
-
-  // A stick's center follows by the rule.
-  claim if succeeds and (old @grips).get(finger) is some(was) and was.hold is :stick(before) {
-    @grips.get(finger) is some(now)
-      and now.hold is :stick(lever)
-      and lever.has_followed(before, vec2(x, y))
-  }
+  claim if succeeds { @center_follows(old self, finger, vec2(x, y)) }
 
   // A finger keeps its stick or its pad, or its lack of a control, and only leaves a button by a
   // roll.

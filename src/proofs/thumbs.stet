@@ -88,3 +88,43 @@ proof fn unmoved_groups_are_spared(now: Controls, before: Controls) {
     }
   }
 }
+
+// `twin` is `start` after a move. `end` is `start` after a layout change, which made `changed`, and
+// then the same move.
+internal proof fn a_move_rolls_alike_after_a_change(
+  start: Controls,
+  twin: Controls,
+  changed: Controls,
+  end: Controls,
+  finger: Int,
+  thumb: Point,
+) {
+  require is_possible(thumb.x, thumb.y)
+  require twin.rolls_or_stays(start, finger, thumb)
+  require changed.lets_go_of_the_changed(start), changed.ends_rolls_in_changed_groups(start)
+  require end.rolls_or_stays(changed, finger, thumb)
+
+  claim if end.owned_by(finger) is some(name) {
+    start.owned_by(finger) == name or twin.owned_by(finger) == name
+  }
+
+  if changed.grips.get(finger) is some(kept)
+      and kept.hold is :button(true)
+      and start.grips.get(finger) is some(held)
+      and twin.grips.get(finger) is some(a)
+      and end.grips.get(finger) is some(b) {
+    equal_groups_roll_alike(
+      start.placed, changed.placed, held.control, kept.control, a.control, b.control, thumb,
+    )
+  }
+}
+
+// As much of `move`'s claim about rolls as that lemma needs.
+spec fn Controls.rolls_or_stays(self, before: Controls, finger: Int, thumb: Point) -> Bool {
+  if before.grips.get(finger) is some(was) and was.hold is :button(true) {
+    @grips.get(finger) is some(now)
+      and rolls_by_the_rule(before.placed, was.control, now.control, thumb)
+  } else {
+    @owned_by(finger) == before.owned_by(finger)
+  }
+}

@@ -102,17 +102,63 @@ internal spec fn Controls.is_a_resting_spot(self, point: Point) -> Bool {
     and every control in @placed { not covers(control, point) }
 }
 
-spec fn Controls.is_open_to(self, finger: Int, control: Placed) -> Bool {
-  control.kind is :button(_)
-    or every other: Int { other == finger or @owned_by(other) != control.name }
-}
-
 // Whether a control of this name has a zone, and the point is outside both that and its face.
 internal spec fn Controls.is_outside_zone_and_face(self, name: Str, point: Point) -> Bool {
   @zones.has(name) and every control in @placed {
     control.name != name
       or not (covers(control, point)
         or (control.zone is some(zone) and zone.area is some(area) and is_inside(area, point)))
+  }
+}
+
+// Whether a finger that has landed, unless it rests, has the control that it was aimed at, if that
+// isn't another finger's stick or pad.
+spec fn Controls.gets_what_it_was_aimed_at(
+  self,
+  before: Controls,
+  finger: Int,
+  point: Point,
+) -> Bool {
+  every at, control in @placed {
+    (@owned_by(finger) == control.name)
+      == (not @is_resting(finger)
+        and is_aimed_at(@placed, at, point)
+        and before.is_open_to(finger, control))
+  }
+}
+
+spec fn Controls.is_open_to(self, finger: Int, control: Placed) -> Bool {
+  control.kind is :button(_)
+    or every other: Int { other == finger or @owned_by(other) != control.name }
+}
+
+// Whether the finger has no control that's drawn under one that it landed on.
+spec fn Controls.gets_nothing_hidden(self, finger: Int, point: Point) -> Bool {
+  every at, control in @placed {
+    if covers(control, point) {
+      every under in 0..at { @owned_by(finger) != @placed[under].name }
+    }
+  }
+}
+
+// Whether a new touch is free of what a layout change did to the last one, and has its stick
+// centered where it landed, unless that's fixed.
+spec fn Controls.starts_afresh(self, finger: Int, point: Point) -> Bool {
+  held = @grips.get(finger) else return true
+  not @has_stopped_stick(finger) and match held.hold {
+    :stick(lever) => lever.base.center
+      == if lever.stick.centering == :fixed { held.control.circle.center } else { point }
+    :pad(_) => true
+    :button(can_roll) => can_roll
+  }
+}
+
+// Whether a finger that had a stick still has one, whose center has followed by the rule.
+spec fn Controls.center_follows(self, before: Controls, finger: Int, thumb: Point) -> Bool {
+  if before.grips.get(finger) is some(was) and was.hold is :stick(earlier) {
+    @grips.get(finger) is some(now)
+      and now.hold is :stick(lever)
+      and lever.has_followed(earlier, thumb)
   }
 }
 
