@@ -11,14 +11,14 @@ pub module
 part src/controls, src/specs/thumbs, src/proofs/thumbs
 
 import vectors { Vec2, vec2 }
-import ./src/geometry {
-  Coordinate, Point, is_inside, is_possible, is_same_spot, is_zero, near_one_spot_is_near,
-}
+import ./src/geometry { Coordinate, Point, is_inside, is_possible, is_zero }
 import ./src/grip {
   Grip, covers, each_group_equals_itself, equal_groups_roll_alike, group_of, is_aimed_at,
   is_on_face, only_its_own_buttons_change_a_group, rolls_by_the_rule, target,
 }
-import ./src/layout { Placed, has_unique_names, place_on, steadied }
+import ./src/layout {
+  Placed, has_unique_names, is_same_spot, near_one_spot_is_near, place_on, steadied,
+}
 import ./src/pad as pads
 import ./src/presses { Presses, with_no_differences_nothing_is_reported }
 import ./src/shapes { shapes_of }

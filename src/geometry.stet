@@ -33,11 +33,6 @@ pub spec fn is_inside(area: Rectangle, point: Point) -> Bool {
   area.left <= point.x and point.x <= area.right and area.top <= point.y and point.y <= area.bottom
 }
 
-// Whether two positions are the same, to within far more than rounding and far less than is seen.
-pub spec fn is_same_spot(a: Point, b: Point) -> Bool {
-  (a.x - b.x).abs() <= 3.3e-4 and (a.y - b.y).abs() <= 3.3e-4
-}
-
 pub spec fn is_possible(x: F64, y: F64) -> Bool { x.abs() <= 1e9 and y.abs() <= 1e9 }
 
 // These bounds follow from the ranges of the sizes, and rule out a NaN or an infinity.
@@ -49,10 +44,4 @@ pub proof fn no_axis_is_longer(offset: Vec2<F64>) {
   require offset.x.abs() <= 2e10, offset.y.abs() <= 2e10
 
   claim offset.x.abs() <= offset.length() + 1e-4 and offset.y.abs() <= offset.length() + 1e-4
-}
-
-pub proof fn near_one_spot_is_near(spot: Point, a: Point, b: Point) {
-  require spot.x.abs() <= 1e10, spot.y.abs() <= 1e10, is_same_spot(spot, a), is_same_spot(spot, b)
-
-  claim (a - b).x.abs() < 1e-3 and (a - b).y.abs() < 1e-3
 }
