@@ -8,7 +8,7 @@ import ./src/stick { a_trim_is_weaker_than_its_push }
 import ./src/geometry { is_zero }
 import ./thumbs {
   Button, Control, Controls, Hand, Rest, Screen, Zone, a_move_rolls_alike_after_a_change,
-  what_is_down_is_owned, what_is_held_alike_has_barely_moved, what_is_held_alike_reads_alike,
+  what_is_down_is_owned, the_same_grip_has_barely_moved, the_same_fingers_read_the_same,
 }
 
 // ## Pressing and letting go
@@ -250,24 +250,24 @@ pub fn an_unchanged_control_isnt_disturbed(
   rearrangement: Rearrangement,
   control: Control,
 ) {
-  claim if controls.has_unchanged(old controls, control) {
+  claim if controls.has_nearly_same_ignoring_zone(old controls, control) {
     every finger: Int {
       (controls.owned_by(finger) == control.name)
         == ((old controls).owned_by(finger) == control.name)
     }
   }
 
-  claim if controls.has_unchanged(old controls, control) {
+  claim if controls.has_nearly_same_ignoring_zone(old controls, control) {
     identical(controls.tilt(control.name), (old controls).tilt(control.name))
   }
 
-  claim if controls.has_unchanged(old controls, control) {
+  claim if controls.has_nearly_same_ignoring_zone(old controls, control) {
     every button: Button {
       if is_part_of(button, control) { controls.is_down(button) == (old controls).is_down(button) }
     }
   }
 
-  claim if controls.has_unchanged(old controls, control) {
+  claim if controls.has_nearly_same_ignoring_zone(old controls, control) {
     every at in (old controls).history().size..controls.history().size {
       controls.history()[at] is :released(button, :layout_changed)
         and not is_part_of(button, control)
@@ -281,11 +281,11 @@ pub fn an_unchanged_control_isnt_disturbed(
       and not controls.is_down(button)
   }
 
-  prove if controls.has_unchanged(old controls, control) {
-    controls.holds_alike(old controls, control.name)
+  prove if controls.has_nearly_same_ignoring_zone(old controls, control) {
+    controls.has_same_fingers_ignoring_zone(old controls, control.name)
   }
 
-  proof what_is_held_alike_reads_alike(controls, old controls, control.name)
+  proof the_same_fingers_read_the_same(controls, old controls, control.name)
 }
 
 // Changing only zones or rests changes nothing that a finger has, and reports nothing.
@@ -299,7 +299,7 @@ pub fn zones_and_rests_disturb_nothing(edit controls: Controls, rearrangement: R
 
   rearrange(edit controls, rearrangement)
   prove every name: Text { identical(controls.tilt(name), (old controls).tilt(name)) } by {
-    what_is_held_alike_reads_alike(controls, old controls, name)
+    the_same_fingers_read_the_same(controls, old controls, name)
   }
 }
 
@@ -315,7 +315,7 @@ pub fn a_moved_control_is_disturbed(
   }
 
   rearrange(edit controls, rearrangement)
-  proof what_is_held_alike_has_barely_moved(controls, old controls, control, finger)
+  proof the_same_grip_has_barely_moved(controls, old controls, control, finger)
 }
 
 // Controls claims that a layout change stops each held stick that it disturbs, and that nothing but

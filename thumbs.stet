@@ -16,9 +16,7 @@ import ./src/grip {
   Grip, covers, each_group_equals_itself, equal_groups_roll_alike, group_of, is_aimed_at,
   is_on_face, only_its_own_buttons_change_a_group, rolls_by_the_rule, target,
 }
-import ./src/layout {
-  Placed, has_unique_names, is_same_spot, near_one_spot_is_near, place_on, steadied,
-}
+import ./src/layout { Placed, has_unique_names, is_nearly_same_spot, place_on, steadied }
 import ./src/pad as pads
 import ./src/presses { Presses, with_no_differences_nothing_is_reported }
 import ./src/shapes { shapes_of }
@@ -88,7 +86,7 @@ pub type Controls {
   }
   // Each control and its zone lie where today's screen and hand put them, to within rounding.
   claim every i, control in @controls {
-    @placed[i].lies_at(place_on(@screen, @hand, control, @zones.get(control.name)))
+    @placed[i].is_nearly_same(place_on(@screen, @hand, control, @zones.get(control.name)))
   }
   claim every control in @placed { control.is_in_range() }
   // A button is down exactly while some finger holds it.
@@ -146,7 +144,7 @@ pub fn Controls.new(controls: [Control], screen: Screen, hand: Hand = :right) ->
 
   check_names(controls)
   placed = controls.map(control => place_on(screen, hand, control))
-  prove every control in placed { control.lies_at(control) }
+  prove every control in placed { control.is_nearly_same(control) }
   Controls { controls, screen, hand, placed }
 }
 
@@ -351,19 +349,19 @@ pub fn Controls.set_layout(edit self, controls: [Control]) fails DuplicateName {
 pub fn Controls.set_screen(edit self, screen: Screen) {
   claim identical(@screen, screen)
   claim @reports(old self, :layout_changed)
-  claim @spares_unmoved_groups(old self)
+  claim @spares_nearly_same_groups(old self)
 
   @rearrange(@controls, @zones, screen, @hand)
-  proof unmoved_groups_are_spared(self, old self)
+  proof nearly_same_groups_are_spared(self, old self)
 }
 
 pub fn Controls.set_hand(edit self, hand: Hand) {
   claim @hand == hand
   claim @reports(old self, :layout_changed)
-  claim @spares_unmoved_groups(old self)
+  claim @spares_nearly_same_groups(old self)
 
   @rearrange(@controls, @zones, @screen, hand)
-  proof unmoved_groups_are_spared(self, old self)
+  proof nearly_same_groups_are_spared(self, old self)
 }
 
 // Replaces all the zones, which are keyed by their controls' names. One whose name isn't in the
@@ -372,7 +370,7 @@ pub fn Controls.set_hand(edit self, hand: Hand) {
 pub fn Controls.set_zones(edit self, zones: Map<Text, Zone>) fails BadZone {
   claim succeeds == are_valid(zones)
   claim if succeeds { identical(@zones, zones) } else { identical(self, old self) }
-  claim @has_same_grips(old self)
+  claim every name: Text { @has_same_fingers_ignoring_zone(old self, name) }
   claim every pressable: Button { @is_down(pressable) == (old self).is_down(pressable) }
   claim @history() == (old self).history()
 
@@ -381,8 +379,8 @@ pub fn Controls.set_zones(edit self, zones: Map<Text, Zone>) fails BadZone {
   }
 
   @rearrange(@controls, zones, @screen, @hand)
-  prove every i in 0..@placed.size { @placed[i].is_like((old @placed)[i]) }
-  proof the_same_grips_press_the_same(self, old self)
+  prove every i in 0..@placed.size { @placed[i].is_same_ignoring_zone((old @placed)[i]) }
+  proof the_same_fingers_press_the_same(self, old self)
   proof with_no_differences_nothing_is_reported(@presses, old @presses, :layout_changed)
 }
 

@@ -67,8 +67,10 @@ fn Controls.rearrange(
 
   prove every i, control in controls {
     every was in @placed {
-      if was.is_left_by(place_on(screen, hand, control, zones.get(control.name))) {
-        placed[i].is_like(was)
+      if was.is_nearly_same_ignoring_zone(
+        place_on(screen, hand, control, zones.get(control.name))
+      ) {
+        placed[i].is_same_ignoring_zone(was)
       }
     }
   }

@@ -139,7 +139,7 @@ pub fn Grip.carried_over(self, before: [Placed], controls: [Placed], is_same_gla
   }
 
   control = try controls.first_where(control => control.name == @control.name)
-  if is_same_glass and control.is_like(@control) {
+  if is_same_glass and control.is_same_ignoring_zone(@control) {
     loses_rolls = @hold is :button(true) and has_group_changed(@control, before, controls)
     return Grip {
       control: Placed { ..@control, zone: control.zone },

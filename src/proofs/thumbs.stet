@@ -9,81 +9,92 @@ internal proof fn what_is_down_is_owned(controls: Controls, pressable: Button) {
   prove every finger, _ in controls.grips { controls.owned_by(finger) is not none }
 }
 
-proof fn the_same_grips_press_the_same(now: Controls, before: Controls) {
-  require now.has_same_grips(before)
+internal proof fn the_same_fingers_read_the_same(now: Controls, before: Controls, name: Text) {
+  spec is_same = now.has_same_fingers_ignoring_zone(before, name)
 
-  claim every pressable: Button {
-    now.presses.down.has(pressable) == before.presses.down.has(pressable)
-  }
-}
-
-internal proof fn what_is_held_alike_reads_alike(now: Controls, before: Controls, name: Text) {
-  spec is_alike = now.holds_alike(before, name)
-
-  claim if is_alike and identical(now.trim(name), before.trim(name)) {
+  claim if is_same and identical(now.trim(name), before.trim(name)) {
     identical(now.tilt(name), before.tilt(name))
   }
 
-  claim if is_alike { now.is_down(:button(name)) == before.is_down(:button(name)) }
-  claim if is_alike {
+  claim if is_same { now.is_down(:button(name)) == before.is_down(:button(name)) }
+  claim if is_same {
     every way: Direction {
       now.is_down(:pad(name, way)) == before.is_down(:pad(name, way))
     }
   }
 }
 
-internal proof fn what_is_held_alike_has_barely_moved(
+proof fn the_same_fingers_press_the_same(now: Controls, before: Controls) {
+  require every name: Text { now.has_same_fingers_ignoring_zone(before, name) }
+
+  claim every pressable: Button {
+    now.presses.down.has(pressable) == before.presses.down.has(pressable)
+  } by {
+    match pressable {
+      :button(name) | :pad(name, _) => the_same_fingers_read_the_same(now, before, name)
+    }
+  }
+}
+
+internal proof fn the_same_grip_has_barely_moved(
   now: Controls,
   before: Controls,
   control: Control,
   finger: Int,
 ) {
-  spec is_alike = now.has(control)
+  spec is_same = now.has(control)
     and before.has(control)
     and now.owned_by(finger) == control.name
-    and now.has_same_grip(before, finger)
+    and now.has_same_grip_ignoring_zone(before, finger)
   spec to = now.place_of(control).circle.center
   spec from = before.place_of(control).circle.center
 
-  claim if is_alike { (to - from).x.abs() < 1e-3 and (to - from).y.abs() < 1e-3 }
+  claim if is_same { (to - from).x.abs() < 1e-3 and (to - from).y.abs() < 1e-3 }
 
-  if is_alike and now.grips.get(finger) is some(held) {
+  if is_same and now.grips.get(finger) is some(held) {
     spec at = held.control.circle.center
-    prove is_same_spot(at, to)
-    prove is_same_spot(at, from)
+    prove is_nearly_same_spot(at, to)
+    prove is_nearly_same_spot(at, from)
     near_one_spot_is_near(at, to, from)
   }
 }
 
-proof fn unmoved_groups_are_spared(now: Controls, before: Controls) {
+proof fn near_one_spot_is_near(spot: Point, a: Point, b: Point) {
+  require spot.x.abs() <= 1e10, spot.y.abs() <= 1e10
+  require is_nearly_same_spot(spot, a), is_nearly_same_spot(spot, b)
+
+  claim (a - b).x.abs() < 1e-3 and (a - b).y.abs() < 1e-3
+}
+
+proof fn nearly_same_groups_are_spared(now: Controls, before: Controls) {
   require identical(now.controls, before.controls)
   require now.spares_the_unchanged(before), now.ends_rolls_in_changed_groups(before)
   require every i, control in now.controls {
-    if before.placed[i].is_left_by(now.place_of(control)) {
-      now.placed[i].is_like(before.placed[i])
+    if before.placed[i].is_nearly_same_ignoring_zone(now.place_of(control)) {
+      now.placed[i].is_same_ignoring_zone(before.placed[i])
     }
   }
 
   require every i, control in now.controls {
-    if before.placed[i].has_zone_of(now.place_of(control)) {
+    if before.placed[i].has_nearly_same_zone(now.place_of(control)) {
       now.placed[i].zone == before.placed[i].zone
     }
   }
 
-  claim now.spares_unmoved_groups(before)
+  claim now.spares_nearly_same_groups(before)
 
   prove every finger, was in before.grips {
-    if was.hold is :button(true) and now.has_unmoved(before, was.control.kind) {
-      now.has_same_grip(before, finger)
+    if was.hold is :button(true) and now.has_nearly_same_group(before, was.control.kind) {
+      now.has_same_grip_ignoring_zone(before, finger)
     }
   }
 
   prove every _, held in now.grips {
-    if now.has_unmoved(before, held.control.kind) {
+    if now.has_nearly_same_group(before, held.control.kind) {
       group_of(now.placed, held.control) == group_of(before.placed, held.control)
     }
   } by {
-    if now.has_unmoved(before, held.control.kind) {
+    if now.has_nearly_same_group(before, held.control.kind) {
       only_its_own_buttons_change_a_group(now.placed, before.placed, held.control)
     }
   }

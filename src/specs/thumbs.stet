@@ -195,8 +195,9 @@ spec fn Controls.respects_the_dead_zone(self, before: Controls, finger: Int, thu
 spec fn Controls.spares_the_unchanged(self, before: Controls) -> Bool {
   every finger: Int {
     every control in @controls {
-      if before.owned_by(finger) == control.name and @has_unchanged(before, control) {
-        @has_same_grip(before, finger)
+      if before.owned_by(finger) == control.name
+          and @has_nearly_same_ignoring_zone(before, control) {
+        @has_same_grip_ignoring_zone(before, finger)
       }
     }
   }
@@ -207,7 +208,7 @@ spec fn Controls.spares_the_unchanged(self, before: Controls) -> Bool {
 spec fn Controls.lets_go_of_the_changed(self, before: Controls) -> Bool {
   every finger, held in @grips {
     before.owned_by(finger) == held.control.name
-      and ((@has_same_glass(before) and @has_same_grip(before, finger))
+      and ((@has_same_glass(before) and @has_same_grip_ignoring_zone(before, finger))
         or @has_stopped_stick(finger))
   }
 }
@@ -225,15 +226,16 @@ spec fn Controls.ends_rolls_in_changed_groups(self, before: Controls) -> Bool {
 
 // Whether each thumb that could roll still can, if a new screen or hand has left the buttons of its
 // group where they lay, and their zones too.
-spec fn Controls.spares_unmoved_groups(self, before: Controls) -> Bool {
+spec fn Controls.spares_nearly_same_groups(self, before: Controls) -> Bool {
   every finger, was in before.grips {
-    if was.hold is :button(true) and @has_unmoved(before, was.control.kind) {
+    if was.hold is :button(true) and @has_nearly_same_group(before, was.control.kind) {
       @grips.get(finger) is some(now) and now.hold is :button(true)
     }
   }
 }
 
 // ## What counts as unchanged
+// src/steadying.stet explains `same`, `nearly_same` and `ignoring_zone`.
 
 spec fn Controls.has_same_glass(self, before: Controls) -> Bool {
   @screen.width == before.screen.width and @screen.height == before.screen.height
@@ -241,40 +243,45 @@ spec fn Controls.has_same_glass(self, before: Controls) -> Bool {
 
 // Whether the control is in both layouts, on glass of the same size, and its place is now where it
 // lay, to within rounding.
-internal spec fn Controls.has_unchanged(self, before: Controls, control: Control) -> Bool {
+internal spec fn Controls.has_nearly_same_ignoring_zone(
+  self,
+  before: Controls,
+  control: Control,
+) -> Bool {
   @has(control)
     and before.has(control)
     and @has_same_glass(before)
-    and any was in before.placed { was.is_left_by(@place_of(control)) }
+    and any was in before.placed { was.is_nearly_same_ignoring_zone(@place_of(control)) }
 }
 
-spec fn Controls.has_unmoved(self, before: Controls, kind: Kind) -> Bool {
+// Whether the glass is the same size, and every control of this kind is still where it lay, with
+// its zone, to within rounding. A button's kind includes its group.
+spec fn Controls.has_nearly_same_group(self, before: Controls, kind: Kind) -> Bool {
   @has_same_glass(before) and every i, control in before.controls {
     fresh = @place_of(control)
     control.kind != kind
-      or (before.placed[i].is_left_by(fresh) and before.placed[i].has_zone_of(fresh))
+      or (before.placed[i].is_nearly_same_ignoring_zone(fresh)
+        and before.placed[i].has_nearly_same_zone(fresh))
   }
 }
 
 // Whether the finger holds just what it did. Only its control's zone and whether it can roll may
 // differ.
-spec fn Controls.has_same_grip(self, before: Controls, finger: Int) -> Bool {
+spec fn Controls.has_same_grip_ignoring_zone(self, before: Controls, finger: Int) -> Bool {
   was = before.grips.get(finger) else return false
   now = @grips.get(finger) else return false
   identical(now.control, Placed { ..was.control, zone: now.control.zone })
     and (identical(now.hold, was.hold) or (now.hold is :button(_) and was.hold is :button(_)))
 }
 
-spec fn Controls.has_same_grips(self, before: Controls) -> Bool {
-  every finger: Int {
-    if @grips.has(finger) or before.grips.has(finger) { @has_same_grip(before, finger) }
-  }
-}
-
 // Whether the same fingers own the control of this name, and hold it just as they did.
-internal spec fn Controls.holds_alike(self, before: Controls, name: Str) -> Bool {
+internal spec fn Controls.has_same_fingers_ignoring_zone(
+  self,
+  before: Controls,
+  name: Str,
+) -> Bool {
   every finger: Int {
     (@owned_by(finger) == name) == (before.owned_by(finger) == name)
-      and (@owned_by(finger) != name or @has_same_grip(before, finger))
+      and (@owned_by(finger) != name or @has_same_grip_ignoring_zone(before, finger))
   }
 }
