@@ -160,30 +160,30 @@ pub proof fn a_four_way_pad_presses_one_way(controls: Controls, control: Control
 pub proof fn a_trim_of_zero_changes_nothing(controls: Controls, name: Text) {
   require controls.trim(name) == 0.0
 
-  claim identical(controls.tilt(name), controls.untrimmed_tilt(name))
+  claim identical(controls.tilt(name), controls.push(name))
 }
 
 // A push straight left or right never reads the other way, and the trim never outweighs a gentle
 // push in any direction: it changes x by at most half the push.
 pub proof fn a_trim_never_outweighs_the_push(controls: Controls, name: Text) {
-  spec push = controls.untrimmed_tilt(name)
-  spec reading = controls.tilt(name)
+  spec push = controls.push(name)
+  spec tilt = controls.tilt(name)
 
   // The prover can't follow the rounding of much smaller numbers.
-  claim if push.y == 0.0 and push.x <= -1e-30 { reading.x < 0.0 }
-  claim if push.y == 0.0 and push.x >= 1e-30 { reading.x > 0.0 }
-  claim if push.length() <= 0.5 { (reading.x - push.x).abs() <= push.length() / 2.0 + 1e-12 }
+  claim if push.y == 0.0 and push.x <= -1e-30 { tilt.x < 0.0 }
+  claim if push.y == 0.0 and push.x >= 1e-30 { tilt.x > 0.0 }
+  claim if push.length() <= 0.5 { (tilt.x - push.x).abs() <= push.length() / 2.0 + 1e-12 }
 
-  a_trim_is_weaker_than_its_push(reading, push, controls.trim(name))
+  a_trim_is_weaker_than_its_push(tilt, push, controls.trim(name))
 }
 
 // No trim moves a rover that would have stood still, speeds one up or puts it into reverse.
 pub proof fn a_trim_only_steers(controls: Controls, name: Text) {
-  spec push = controls.untrimmed_tilt(name)
-  spec reading = controls.tilt(name)
+  spec push = controls.push(name)
+  spec tilt = controls.tilt(name)
 
-  claim if is_zero(push) { is_zero(reading) }
-  claim min(push.y, 0.0) <= reading.y <= max(push.y, 0.0)
+  claim if is_zero(push) { is_zero(tilt) }
+  claim min(push.y, 0.0) <= tilt.y <= max(push.y, 0.0)
 }
 
 // Setting a trim changes nothing that a finger has or that another stick reads, and reports

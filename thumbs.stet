@@ -269,12 +269,12 @@ pub fn Controls.cancel_all(edit self) {
 // half tilt or more, and in proportion to the push below that.
 pub fn Controls.tilt(self, name: Str) -> Vec2<F64> {
   claim is_within_full_tilt(result)
-  claim sticks.is_trimmed(result, @untrimmed_tilt(name), @trim(name))
+  claim sticks.is_trimmed(result, @push(name), @trim(name))
   claim is_zero(result)
     or any _, held in @grips { held.control.name == name and held.hold is :stick(_) }
   claim every _, held in @grips {
     if held.control.name == name and held.hold is :stick(lever) {
-      identical(result, lever.reading(@trim(name)))
+      identical(result, lever.tilt(@trim(name)))
     }
   }
 
@@ -286,7 +286,7 @@ pub fn Controls.tilt(self, name: Str) -> Vec2<F64> {
   }
 
   if @grip_on(name) is some(held) and held.hold is :stick(lever) {
-    lever.reading(@trim(name))
+    lever.tilt(@trim(name))
   } else {
     Vec2.zero()
   }
@@ -414,7 +414,7 @@ pub fn Controls.set_trim(edit self, name: Str, trim: F64) fails BadTrim {
     other == name or identical(@tilt(other), (old self).tilt(other))
   }
 
-  claim identical(@untrimmed_tilt(name), (old self).untrimmed_tilt(name))
+  claim identical(@push(name), (old self).push(name))
 
   @trims[name] = Trim.of(trim) else fail BadTrim { name, trim }
 }

@@ -1,4 +1,7 @@
 // How a stick follows the thumb that's on it.
+//
+// The `push` is what the thumb alone makes a stick read, and the `tilt` is what the app gets, with
+// the trim. The `trim` is what the user set, and `added` is as much of it as this push takes.
 
 part proofs/stick
 
@@ -33,7 +36,7 @@ pub fn Lever.new(stick: Stick, home: Circle, thumb: Point) -> Lever {
   proved require home.is_in_range(), is_possible(thumb.x, thumb.y)
 
   claim result.is_in_range()
-  claim if stick.centering != :fixed { is_zero(result.tilt()) }
+  claim if stick.centering != :fixed { is_zero(result.push()) }
 
   center = if stick.centering == :fixed { home.center } else { thumb }
   Lever { stick, base: Circle { ..home, center }, thumb }
@@ -54,45 +57,44 @@ pub fn Lever.follow(edit self, thumb: Point) {
 
 // x is rightward and y is upward. The length grows from 0 at the edge of the dead zone to 1 at the
 // rim, so there's no jump on leaving the dead zone, and a diagonal is no faster than straight on.
-pub fn Lever.tilt(self) -> Vec2<F64> {
+pub fn Lever.push(self) -> Vec2<F64> {
   claim if @is_in_range() { is_within_full_tilt(result) }
   claim if @is_in_range() and @thumb is some(at) { @pushes_toward(at, result) }
   claim if @thumb is some(at) and @is_in_dead_zone(at) { is_zero(result) }
 
   thumb = @thumb else return Vec2.zero()
   offset = vec2(thumb.x - @base.center.x, @base.center.y - thumb.y)
-  tilt_at(offset, @base.radius * @stick.dead_zone, @base.radius)
+  push_at(offset, @base.radius * @stick.dead_zone, @base.radius)
 }
 
-// The tilt with its trim, as the app gets it.
-pub fn Lever.reading(self, trim: Trim) -> Vec2<F64> {
+pub fn Lever.tilt(self, trim: Trim) -> Vec2<F64> {
   claim if @is_in_range() {
-    is_within_full_tilt(result) and is_trimmed(result, @tilt(), trim)
+    is_within_full_tilt(result) and is_trimmed(result, @push(), trim)
   }
 
   claim if @is_in_range() and @thumb is some(at) { @points_toward(at, result, trim) }
-  claim if trim == 0.0 or is_zero(@tilt()) { identical(result, @tilt()) }
+  claim if trim == 0.0 or is_zero(@push()) { identical(result, @push()) }
 
-  tilt = @tilt()
-  added = share_of(trim, tilt)
-  prove if @is_in_range() and tilt.x <= 0.0 { tilt.x + added <= added }
-  prove if @is_in_range() and tilt.x >= 0.0 { tilt.x + added >= added }
-  prove if @is_in_range() and added <= 0.0 { tilt.x + added <= tilt.x }
-  prove if @is_in_range() and added >= 0.0 { tilt.x + added >= tilt.x }
-  trimmed(tilt, added)
+  push = @push()
+  added = added_share(trim, push)
+  prove if @is_in_range() and push.x <= 0.0 { push.x + added <= added }
+  prove if @is_in_range() and push.x >= 0.0 { push.x + added >= added }
+  prove if @is_in_range() and added <= 0.0 { push.x + added <= push.x }
+  prove if @is_in_range() and added >= 0.0 { push.x + added >= push.x }
+  added_to_x(push, added)
 }
 
-// How much of the trim is added to this tilt.
-fn share_of(trim: Trim, tilt: Vec2<F64>) -> F64 {
+// How much of the trim is added to this push.
+fn added_share(trim: Trim, push: Vec2<F64>) -> F64 {
   claim min(trim, 0.0) <= result <= max(trim, 0.0)
 
-  push = tilt.length()
-  if push < full_trim_push { trim * (push / full_trim_push) } else { trim }
+  strength = push.length()
+  if strength < full_trim_push { trim * (strength / full_trim_push) } else { trim }
 }
 
 // The ranges are a condition of the claims and not a `proved require`, since Controls' claims call
 // this from spec functions, and need to know that it returns.
-fn tilt_at(offset: Vec2<F64>, dead: F64, radius: F64) -> Vec2<F64> {
+fn push_at(offset: Vec2<F64>, dead: F64, radius: F64) -> Vec2<F64> {
   spec is_in_range = offset.x.abs() <= 2e10
     and offset.y.abs() <= 2e10
     and 0.0 <= dead <= 1e9
@@ -128,18 +130,18 @@ fn tilt_at(offset: Vec2<F64>, dead: F64, radius: F64) -> Vec2<F64> {
 
 // A stick that isn't pushed takes no trim, or a parked rover would turn. Past full tilt both axes
 // shrink alike, since cutting only x would lose the trim at full speed.
-fn trimmed(tilt: Vec2<F64>, trim: Trim) -> Vec2<F64> {
-  spec is_in_range = is_within_full_tilt(tilt)
+fn added_to_x(push: Vec2<F64>, added: Trim) -> Vec2<F64> {
+  spec is_in_range = is_within_full_tilt(push)
 
-  claim if trim == 0.0 or is_zero(tilt) { identical(result, tilt) }
+  claim if added == 0.0 or is_zero(push) { identical(result, push) }
   claim if is_in_range { is_within_full_tilt(result) }
-  claim if is_in_range { has_added(result, tilt, trim) }
-  claim if is_in_range and not is_zero(tilt) {
-    shrinks(result.x, tilt.x + trim) and shrinks(result.y, tilt.y)
+  claim if is_in_range { has_added(result, push, added) }
+  claim if is_in_range and not is_zero(push) {
+    shrinks(result.x, push.x + added) and shrinks(result.y, push.y)
   }
 
-  if trim == 0.0 or tilt == Vec2.zero() { return tilt }
-  sum = vec2(tilt.x + trim, tilt.y)
+  if added == 0.0 or push == Vec2.zero() { return push }
+  sum = vec2(push.x + added, push.y)
   if sum.length_squared() <= 1.0 { return sum }
   length = sum.length()
   direction = sum / length
@@ -162,22 +164,22 @@ fn scaled(direction: Vec2<F64>, share: F64) -> Vec2<F64> {
     is_all_but(result.x, direction.x) and is_all_but(result.y, direction.y)
   }
 
-  tilt = direction * share
-  prove if is_scalable(direction, share) { tilt.length_squared() <= 1.0 + 4e-15 }
+  product = direction * share
+  prove if is_scalable(direction, share) { product.length_squared() <= 1.0 + 4e-15 }
   prove if is_scalable(direction, share) { direction.x.abs() <= 2.0 and direction.y.abs() <= 2.0 }
   prove if is_scalable(direction, share) and share == 1.0 {
-    tilt.x == direction.x and tilt.y == direction.y
+    product.x == direction.x and product.y == direction.y
   }
 
   prove if is_scalable(direction, share) and share == 1.0 {
-    is_all_but(tilt.x * (1.0 - 1e-14), tilt.x)
+    is_all_but(product.x * (1.0 - 1e-14), product.x)
   }
 
   prove if is_scalable(direction, share) and share == 1.0 {
-    is_all_but(tilt.y * (1.0 - 1e-14), tilt.y)
+    is_all_but(product.y * (1.0 - 1e-14), product.y)
   }
 
-  if tilt.length_squared() > 1.0 { tilt * (1.0 - 1e-14) } else { tilt }
+  if product.length_squared() > 1.0 { product * (1.0 - 1e-14) } else { product }
 }
 
 spec fn is_scalable(direction: Vec2<F64>, share: F64) -> Bool {
@@ -206,60 +208,60 @@ spec fn is_all_but(now: F64, was: F64) -> Bool {
     and (now - was).abs() <= 1e-12
 }
 
-pub spec fn is_within_full_tilt(tilt: Vec2<F64>) -> Bool {
-  tilt.length() <= 1.0
-    and tilt.length_squared() <= 1.0
-    and tilt.x.abs() <= 1.0
-    and tilt.y.abs() <= 1.0
+pub spec fn is_within_full_tilt(vector: Vec2<F64>) -> Bool {
+  vector.length() <= 1.0
+    and vector.length_squared() <= 1.0
+    and vector.x.abs() <= 1.0
+    and vector.y.abs() <= 1.0
 }
 
-// Whether a reading has all of the trim at half tilt or more, and below that in proportion.
-pub spec fn is_trimmed(reading: Vec2<F64>, tilt: Vec2<F64>, trim: F64) -> Bool {
-  has_added(reading, tilt, if tilt.length() >= 0.5 { trim } else { trim * (tilt.length() / 0.5) })
+// Whether a tilt has all of the trim at half tilt or more, and below that in proportion.
+pub spec fn is_trimmed(tilt: Vec2<F64>, push: Vec2<F64>, trim: F64) -> Bool {
+  has_added(tilt, push, if push.length() >= 0.5 { trim } else { trim * (push.length() / 0.5) })
 }
 
-// Whether a reading is the tilt with this much added to x, or full tilt in that same direction if
-// the sum is too long. A stick that isn't tilted takes no trim.
-spec fn has_added(reading: Vec2<F64>, tilt: Vec2<F64>, trim: F64) -> Bool {
-  sum = vec2(tilt.x + trim, tilt.y)
-  if trim == 0.0 or is_zero(tilt) {
-    identical(reading, tilt)
+// Whether a tilt is the push with this much added to x, or full tilt in that same direction if the
+// sum is too long. A stick that isn't pushed takes no trim.
+spec fn has_added(tilt: Vec2<F64>, push: Vec2<F64>, added: F64) -> Bool {
+  sum = vec2(push.x + added, push.y)
+  if added == 0.0 or is_zero(push) {
+    identical(tilt, push)
   } else if sum.length_squared() <= 1.0 {
-    identical(reading, sum)
+    identical(tilt, sum)
   } else {
-    (reading.x - sum.x / sum.length()).abs() <= 1e-12
-      and (reading.y - sum.y / sum.length()).abs() <= 1e-12
+    (tilt.x - sum.x / sum.length()).abs() <= 1e-12
+      and (tilt.y - sum.y / sum.length()).abs() <= 1e-12
   }
 }
 
-// Whether the reading is toward the thumb, with y upward, apart from the trim.
-pub spec fn Lever.points_toward(self, thumb: Point, reading: Vec2<F64>, trim: F64) -> Bool {
+// Whether the tilt is toward the thumb, with y upward, apart from the trim.
+pub spec fn Lever.points_toward(self, thumb: Point, tilt: Vec2<F64>, trim: F64) -> Bool {
   dead = @base.radius * @stick.dead_zone
-  agrees(reading.x, thumb.x - @base.center.x, dead, trim)
-    and agrees(reading.y, @base.center.y - thumb.y, dead, 0.0)
+  agrees(tilt.x, thumb.x - @base.center.x, dead, trim)
+    and agrees(tilt.y, @base.center.y - thumb.y, dead, 0.0)
 }
 
 // Whether one axis never reads against the thumb by more than a trim that's against it. With no
 // such trim, it reads with the thumb once that's clear of the dead zone.
-spec fn agrees(reading: F64, offset: F64, dead: F64, trim: F64) -> Bool {
-  (if offset <= 0.0 { reading <= max(trim, 0.0) })
-    and (if offset >= 0.0 { reading >= min(trim, 0.0) })
-    and (if offset < -dead - 1e-3 and trim <= 0.0 { reading < 0.0 })
-    and (if offset > dead + 1e-3 and trim >= 0.0 { reading > 0.0 })
+spec fn agrees(tilt: F64, offset: F64, dead: F64, trim: F64) -> Bool {
+  (if offset <= 0.0 { tilt <= max(trim, 0.0) })
+    and (if offset >= 0.0 { tilt >= min(trim, 0.0) })
+    and (if offset < -dead - 1e-3 and trim <= 0.0 { tilt < 0.0 })
+    and (if offset > dead + 1e-3 and trim >= 0.0 { tilt > 0.0 })
 }
 
-// The same for a tilt with no trim, which is also too large to underflow when it's scaled back.
-spec fn Lever.pushes_toward(self, thumb: Point, tilt: Vec2<F64>) -> Bool {
+// The same for a push, which has no trim, and is also too large to underflow when it's scaled back.
+spec fn Lever.pushes_toward(self, thumb: Point, push: Vec2<F64>) -> Bool {
   dead = @base.radius * @stick.dead_zone
-  clearly_agrees(tilt.x, thumb.x - @base.center.x, dead)
-    and clearly_agrees(tilt.y, @base.center.y - thumb.y, dead)
+  clearly_agrees(push.x, thumb.x - @base.center.x, dead)
+    and clearly_agrees(push.y, @base.center.y - thumb.y, dead)
 }
 
-spec fn clearly_agrees(tilt: F64, offset: F64, dead: F64) -> Bool {
-  (if offset <= 0.0 { tilt <= 0.0 })
-    and (if offset >= 0.0 { tilt >= 0.0 })
-    and (if offset < -dead - 1e-3 { tilt <= -1e-30 })
-    and (if offset > dead + 1e-3 { tilt >= 1e-30 })
+spec fn clearly_agrees(push: F64, offset: F64, dead: F64) -> Bool {
+  (if offset <= 0.0 { push <= 0.0 })
+    and (if offset >= 0.0 { push >= 0.0 })
+    and (if offset < -dead - 1e-3 { push <= -1e-30 })
+    and (if offset > dead + 1e-3 { push >= 1e-30 })
 }
 
 pub spec fn Lever.is_in_dead_zone(self, thumb: Point) -> Bool {

@@ -1,12 +1,12 @@
 // Why a trim that grows with the push never outweighs it.
 part of stick
 
-pub proof fn a_trim_is_weaker_than_its_push(reading: Vec2<F64>, push: Vec2<F64>, trim: Trim) {
-  require is_within_full_tilt(push), is_trimmed(reading, push, trim)
+pub proof fn a_trim_is_weaker_than_its_push(tilt: Vec2<F64>, push: Vec2<F64>, trim: Trim) {
+  require is_within_full_tilt(push), is_trimmed(tilt, push, trim)
 
-  claim if push.y == 0.0 and push.x <= -1e-30 { reading.x < 0.0 }
-  claim if push.y == 0.0 and push.x >= 1e-30 { reading.x > 0.0 }
-  claim if push.length() <= 0.5 { (reading.x - push.x).abs() <= push.length() / 2.0 + 1e-12 }
+  claim if push.y == 0.0 and push.x <= -1e-30 { tilt.x < 0.0 }
+  claim if push.y == 0.0 and push.x >= 1e-30 { tilt.x > 0.0 }
+  claim if push.length() <= 0.5 { (tilt.x - push.x).abs() <= push.length() / 2.0 + 1e-12 }
 
   spec length = push.length()
   spec added = if length >= 0.5 { trim } else { trim * (length / 0.5) }

@@ -22,10 +22,10 @@ internal spec fn Controls.has_stopped_stick(self, finger: Int) -> Bool {
   @grips.get(finger) is some(held) and held.hold is :stick(lever) and lever.thumb is none
 }
 
-// What the thumb alone makes a stick read.
-internal spec fn Controls.untrimmed_tilt(self, name: Str) -> Vec2<F64> {
+// What the thumb alone makes a stick read, which is its tilt before the trim is added.
+internal spec fn Controls.push(self, name: Str) -> Vec2<F64> {
   if @grip_on(name) is some(held) and held.hold is :stick(lever) {
-    lever.tilt()
+    lever.push()
   } else {
     Vec2.zero()
   }
