@@ -26,6 +26,9 @@ pub type Trim = F64 where -0.25 <= it <= 0.25
 // A gentler push than this takes only its share of a trim, so that the trim never outweighs it.
 const full_trim_push = 0.5
 
+// Rounding adds at most 4e-15 to the square of a full tilt's length, and this takes off more.
+const just_under_one = 1.0 - 1e-14
+
 pub data Stick { centering: Centering, dead_zone: DeadZone }
 
 // A stick with a thumb on it. `thumb` is none once a layout change has stopped the stick. It stays
@@ -67,6 +70,24 @@ pub fn Lever.push(self) -> Vec2<F64> {
   push_at(offset, @base.radius * @stick.dead_zone, @base.radius)
 }
 
+// The ranges are a condition of the claims and not a `proved require`, since Controls' claims call
+// this from spec functions, and need to know that it returns.
+fn push_at(offset: Vec2<F64>, dead: F64, radius: F64) -> Vec2<F64> {
+  claim if are_in_range(offset, dead, radius) { is_within_full_tilt(result) }
+  claim if are_in_range(offset, dead, radius) {
+    clearly_agrees(result.x, offset.x, dead) and clearly_agrees(result.y, offset.y, dead)
+  }
+
+  claim if is_zero(offset) or offset.length() <= dead { is_zero(result) }
+
+  proof an_offset_gives_a_direction_and_a_share(offset, dead, radius)
+  distance = offset.length()
+  if distance <= dead or distance < least_distance { return Vec2.zero() }
+  direction = offset / distance
+  share = min((distance - dead) / (radius - dead), 1.0)
+  scaled(direction, share)
+}
+
 pub fn Lever.tilt(self, trim: Trim) -> Vec2<F64> {
   claim if @is_in_range() {
     is_within_full_tilt(result) and is_trimmed(result, @push(), trim)
@@ -77,10 +98,7 @@ pub fn Lever.tilt(self, trim: Trim) -> Vec2<F64> {
 
   push = @push()
   added = added_share(trim, push)
-  prove if @is_in_range() and push.x <= 0.0 { push.x + added <= added }
-  prove if @is_in_range() and push.x >= 0.0 { push.x + added >= added }
-  prove if @is_in_range() and added <= 0.0 { push.x + added <= push.x }
-  prove if @is_in_range() and added >= 0.0 { push.x + added >= push.x }
+  proof adding_keeps_the_order(push, added)
   added_to_x(push, added)
 }
 
@@ -92,121 +110,40 @@ fn added_share(trim: Trim, push: Vec2<F64>) -> F64 {
   if strength < full_trim_push { trim * (strength / full_trim_push) } else { trim }
 }
 
-// The ranges are a condition of the claims and not a `proved require`, since Controls' claims call
-// this from spec functions, and need to know that it returns.
-fn push_at(offset: Vec2<F64>, dead: F64, radius: F64) -> Vec2<F64> {
-  spec is_in_range = offset.x.abs() <= 2e10
-    and offset.y.abs() <= 2e10
-    and 0.0 <= dead <= 1e9
-    and 1e-10 <= radius - dead <= 2e9
-
-  claim if is_in_range { is_within_full_tilt(result) }
-  claim if is_in_range {
-    clearly_agrees(result.x, offset.x, dead) and clearly_agrees(result.y, offset.y, dead)
-  }
-
-  claim if is_zero(offset) or offset.length() <= dead { is_zero(result) }
-
-  distance = offset.length()
-  prove if is_in_range {
-    offset.x.abs() <= distance + 1e-4 and offset.y.abs() <= distance + 1e-4
-  } by {
-    no_axis_is_longer(offset)
-  }
-
-  prove if is_in_range and (offset.x.abs() > dead + 1e-3 or offset.y.abs() > dead + 1e-3) {
-    distance - dead >= 1e-4 and distance >= 1e-4
-  }
-
-  if distance <= dead or distance < least_distance { return Vec2.zero() }
-  direction = offset / distance
-  share = min((distance - dead) / (radius - dead), 1.0)
-  prove if is_in_range { is_scalable(direction, share) }
-  prove if is_in_range and distance - dead >= 1e-4 { share >= 1e-14 }
-  prove if is_in_range and offset.x.abs() > dead + 1e-3 { direction.x.abs() >= 1e-15 }
-  prove if is_in_range and offset.y.abs() > dead + 1e-3 { direction.y.abs() >= 1e-15 }
-  scaled(direction, share)
-}
-
 // A stick that isn't pushed takes no trim, or a parked rover would turn. Past full tilt both axes
 // shrink alike, since cutting only x would lose the trim at full speed.
 fn added_to_x(push: Vec2<F64>, added: Trim) -> Vec2<F64> {
-  spec is_in_range = is_within_full_tilt(push)
-
   claim if added == 0.0 or is_zero(push) { identical(result, push) }
-  claim if is_in_range { is_within_full_tilt(result) }
-  claim if is_in_range { has_added(result, push, added) }
-  claim if is_in_range and not is_zero(push) {
-    shrinks(result.x, push.x + added) and shrinks(result.y, push.y)
+  claim if is_within_full_tilt(push) {
+    is_within_full_tilt(result) and has_added(result, push, added)
+  }
+
+  claim if is_within_full_tilt(push) and not is_zero(push) {
+    shrinks(result.x, push.x + added, least_push) and shrinks(result.y, push.y, least_push)
   }
 
   if added == 0.0 or push == Vec2.zero() { return push }
   sum = vec2(push.x + added, push.y)
   if sum.length_squared() <= 1.0 { return sum }
-  length = sum.length()
-  direction = sum / length
-  prove if is_in_range { 1.0 <= length <= 2.0 }
-  prove if is_in_range { is_scalable(direction, 1.0) }
-  prove if is_in_range { shrinks(direction.x, sum.x) and shrinks(direction.y, sum.y) }
-  prove if is_in_range and sum.x.abs() >= 1e-30 { direction.x.abs() >= 1e-31 }
-  prove if is_in_range and sum.y.abs() >= 1e-30 { direction.y.abs() >= 1e-31 }
-  scaled(direction, 1.0)
+  proof a_long_sum_gives_a_direction(sum)
+  scaled(sum / sum.length(), 1.0)
 }
 
 // Rounding can take a full tilt a hair past 1, so this takes it back.
 fn scaled(direction: Vec2<F64>, share: F64) -> Vec2<F64> {
   claim if is_scalable(direction, share) { is_within_full_tilt(result) }
   claim if is_scalable(direction, share) {
-    keeps_sign(result.x, direction.x, share) and keeps_sign(result.y, direction.y, share)
+    is_scaled(result.x, direction.x, share) and is_scaled(result.y, direction.y, share)
   }
 
-  claim if is_scalable(direction, share) and share == 1.0 {
-    is_all_but(result.x, direction.x) and is_all_but(result.y, direction.y)
-  }
-
+  proof scaling_only_shrinks(direction, share)
   product = direction * share
-  prove if is_scalable(direction, share) { product.length_squared() <= 1.0 + 4e-15 }
-  prove if is_scalable(direction, share) { direction.x.abs() <= 2.0 and direction.y.abs() <= 2.0 }
-  prove if is_scalable(direction, share) and share == 1.0 {
-    product.x == direction.x and product.y == direction.y
-  }
-
-  prove if is_scalable(direction, share) and share == 1.0 {
-    is_all_but(product.x * (1.0 - 1e-14), product.x)
-  }
-
-  prove if is_scalable(direction, share) and share == 1.0 {
-    is_all_but(product.y * (1.0 - 1e-14), product.y)
-  }
-
-  if product.length_squared() > 1.0 { product * (1.0 - 1e-14) } else { product }
+  if product.length_squared() > 1.0 { product * just_under_one } else { product }
 }
 
-spec fn is_scalable(direction: Vec2<F64>, share: F64) -> Bool {
-  direction.length_squared() <= 1.0 + 2e-15 and 0.0 <= share <= 1.0
-}
-
-// Whether a product has its factor's sign, and hasn't underflowed unless something was tiny.
-spec fn keeps_sign(product: F64, factor: F64, share: F64) -> Bool {
-  (if factor <= 0.0 { product <= 0.0 })
-    and (if factor >= 0.0 { product >= 0.0 })
-    and (if factor.abs() >= 1e-15 and share >= 1e-14 { product.abs() >= 1e-30 })
-}
-
-// Whether a number has kept its sign and hasn't grown, and hasn't underflowed unless it was tiny.
-spec fn shrinks(now: F64, was: F64) -> Bool {
-  (if was <= 0.0 { was <= now <= 0.0 })
-    and (if was >= 0.0 { 0.0 <= now <= was })
-    and (if was.abs() >= 1e-30 { now != 0.0 })
-}
-
-// Whether a number has shrunk by no more than a hair.
-spec fn is_all_but(now: F64, was: F64) -> Bool {
-  (if was <= 0.0 { was <= now <= 0.0 })
-    and (if was >= 0.0 { 0.0 <= now <= was })
-    and (if was.abs() >= 1e-31 { now != 0.0 })
-    and (now - was).abs() <= 1e-12
-}
+// ## Terms for the claims
+// These give the limits that README.md states: 0.001 pixels past the dead zone, and 1e-12 of a full
+// tilt. The terms and bounds that only the proofs need are in proofs/stick.stet.
 
 pub spec fn is_within_full_tilt(vector: Vec2<F64>) -> Bool {
   vector.length() <= 1.0
@@ -250,20 +187,6 @@ spec fn agrees(tilt: F64, offset: F64, dead: F64, trim: F64) -> Bool {
     and (if offset > dead + 1e-3 and trim >= 0.0 { tilt > 0.0 })
 }
 
-// The same for a push, which has no trim, and is also too large to underflow when it's scaled back.
-spec fn Lever.pushes_toward(self, thumb: Point, push: Vec2<F64>) -> Bool {
-  dead = @base.radius * @stick.dead_zone
-  clearly_agrees(push.x, thumb.x - @base.center.x, dead)
-    and clearly_agrees(push.y, @base.center.y - thumb.y, dead)
-}
-
-spec fn clearly_agrees(push: F64, offset: F64, dead: F64) -> Bool {
-  (if offset <= 0.0 { push <= 0.0 })
-    and (if offset >= 0.0 { push >= 0.0 })
-    and (if offset < -dead - 1e-3 { push <= -1e-30 })
-    and (if offset > dead + 1e-3 { push >= 1e-30 })
-}
-
 pub spec fn Lever.is_in_dead_zone(self, thumb: Point) -> Bool {
   offset = vec2(thumb.x - @base.center.x, @base.center.y - thumb.y)
   offset.length() <= @base.radius * @stick.dead_zone
@@ -283,8 +206,8 @@ pub spec fn Lever.has_followed(self, before: Lever, thumb: Point) -> Bool {
   }
 }
 
-spec fn is_on_same_side(now: F64, was: F64, thumb: F64) -> Bool {
-  (if was <= thumb { now <= thumb }) and (if was >= thumb { now >= thumb })
+spec fn is_on_same_side(now: F64, was: F64, line: F64) -> Bool {
+  (if was <= line { now <= line }) and (if was >= line { now >= line })
 }
 
 pub spec fn Lever.is_in_range(self) -> Bool {
