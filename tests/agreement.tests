@@ -5,7 +5,7 @@ import thumbs {
   Place, Rest, Screen, Stick, Ways, Zone, ZoneHint,
 }
 import vectors { Vec2, vec2 }
-import ./helpers { is_near, one_of }
+import ./helpers { circle_of, is_near, one_of }
 import ./model { Model }
 
 const names = ["a", "b", "c", "d", "e", "f"]
@@ -214,8 +214,8 @@ fn compare_circles(controls: Controls, model: Model) {
       model.home(control)
     }
 
-    :circle(center, radius) = bases[at].outline else panic("a base is a circle")
-    expect is_near(center, wanted.x, wanted.y) and radius == model.radius(control)
+    base = circle_of(bases[at])
+    expect is_near(base.center, wanted.x, wanted.y) and base.radius == model.radius(control)
     expect bases[at].is_active == (finger is not none)
   }
 }

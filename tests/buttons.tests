@@ -1,9 +1,8 @@
 import thumbs { BadPosition, Button, Control, Controls, DuplicateName }
-import ./helpers { at, phone, real_phone, rover }
+import ./helpers { at, horn, phone, real_phone, rover }
 
 const jump = Button.button("jump")
 const fire = Button.button("fire")
-const horn = Button.button("horn")
 
 // Each has a radius of 50 pixels, and reaches 40 more.
 fn two_buttons() -> Controls {

@@ -1,12 +1,11 @@
 import thumbs { Button, Centering, Control, Controls, DuplicateName, Insets, Place, Screen, Stick }
 import vectors { vec2 }
-import ./helpers { at, is_near, lower_left, phone, real_phone }
+import ./helpers { at, circle_of, is_near, lower_left, phone, real_phone, zero }
 
-const zero = vec2(0.0, 0.0)
 const boost = Button.button("boost")
 const pan_left = Button.pad("pan", :left)
 
-fn rover(centering: Centering = :dragged) -> List<Control> {
+fn three_controls(centering: Centering = :dragged) -> List<Control> {
   [
     thumbs.stick("drive", at(300.0, 500.0), diameter: 20.0, centering: centering, dead_zone: 0.0),
     thumbs.button("boost", at(1200.0, 500.0)),
@@ -16,7 +15,7 @@ fn rover(centering: Centering = :dragged) -> List<Control> {
 
 // Finger 1 has the stick half forward, 2 holds the button, and 3 presses the pad left.
 fn driving(centering: Centering = :dragged) -> Controls {
-  var controls = Controls(rover(centering), phone)
+  var controls = Controls(three_controls(centering), phone)
   controls.touch(1, 300.0, 500.0)
   controls.move(1, 300.0, 450.0)
   controls.touch(2, 1200.0, 500.0)
@@ -27,7 +26,7 @@ fn driving(centering: Centering = :dragged) -> Controls {
 
 test "what stays as it was isn't disturbed" {
   var controls = driving()
-  controls.set_layout([thumbs.button("grab", at(700.0, 600.0))] + rover().reversed())
+  controls.set_layout([thumbs.button("grab", at(700.0, 600.0))] + three_controls().reversed())
   controls.set_screen(phone)
   controls.set_hand(:right)
   expect controls.take_changes().is_empty() and is_near(controls.tilt("drive"), 0.0, 0.5)
@@ -54,7 +53,7 @@ test "what's removed is released once, and doesn't come back with its control" {
   expect controls.take_changes()
     == [:released(boost, :layout_changed), :released(pan_left, :layout_changed)]
 
-  controls.set_layout(rover())
+  controls.set_layout(three_controls())
   for finger in 1..=3 {
     controls.move(finger, 300.0, 400.0)
     expect controls.owned_by(finger) is none and controls.tilt("drive") == zero
@@ -90,7 +89,7 @@ test "a rotation doesn't jerk a stick, even one that's at the same pixel afterwa
 }
 
 test "a half turn that takes the notch across doesn't jerk a stick" {
-  var controls = Controls(rover(), Screen { ..phone, insets: Insets { left: 80.0 } })
+  var controls = Controls(three_controls(), Screen { ..phone, insets: Insets { left: 80.0 } })
   controls.touch(1, 380.0, 500.0)
   controls.set_screen(Screen { ..phone, insets: Insets { right: 80.0 } })
   controls.move(1, 1020.0, 200.0)
@@ -108,7 +107,7 @@ test "a name that becomes another kind of control lets its finger go" {
 }
 
 test "for the left hand, the controls change sides but left is still left" {
-  var controls = Controls(rover(:fixed), phone, :left)
+  var controls = Controls(three_controls(:fixed), phone, :left)
   controls.touch(1, 1050.0, 500.0)
   controls.touch(2, 200.0, 500.0)
   controls.touch(3, 300.0, 200.0)
@@ -118,7 +117,10 @@ test "for the left hand, the controls change sides but left is still left" {
 
 test "a layout that's refused changes nothing" {
   var controls = driving()
-  expect controls.set_layout(rover() + rover()) fails DuplicateName { name: "drive" }
+  expect controls.set_layout(three_controls() + three_controls()) fails DuplicateName {
+    name: "drive",
+  }
+
   controls.set_screen(phone)
   expect controls.take_changes().is_empty() and is_near(controls.tilt("drive"), 0.0, 0.5)
 }
@@ -126,7 +128,7 @@ test "a layout that's refused changes nothing" {
 test "a new layout, screen and hand all last, in whatever order they're set" {
   upright = Screen { ..phone, width: 700.0, height: 1400.0 }
   layout = [thumbs.button("boost", Place { anchor: :bottom_right, x: 10.0, y: 20.0 })]
-  var controls = Controls(rover(), phone)
+  var controls = Controls(three_controls(), phone)
   for call in each("lsh", "lhs", "slh", "shl", "hls", "hsl").chars {
     match call {
       'l' => controls.set_layout(layout)
@@ -143,16 +145,16 @@ test "a new layout, screen and hand all last, in whatever order they're set" {
 
 test "a new screen disturbs a control once, and not on every frame" {
   wider = Screen { ..phone, width: 1500.0 }
-  var controls = Controls(rover(), phone)
+  var controls = Controls(three_controls(), phone)
   controls.set_screen(wider)
   controls.touch(1, 1200.0, 500.0)
   controls.set_screen(wider)
   expect controls.take_changes() == [:pressed(boost)]
 }
 
-// The rover's layout, with this control in place of the one that has its name.
-fn rover_with(changed: Control) -> List<Control> {
-  rover().map(control => if control.name == changed.name { changed } else { control })
+// The three controls, with this one in place of the one that has its name.
+fn layout_with(changed: Control) -> List<Control> {
+  three_controls().map(control => if control.name == changed.name { changed } else { control })
 }
 
 test "a held button or pad is released by a new setting, even where its circle is the same" {
@@ -165,14 +167,14 @@ test "a held button or pad is released by a new setting, even where its circle i
   )
 
   var controls = driving()
-  controls.set_layout(rover_with(changed))
+  controls.set_layout(layout_with(changed))
   expect controls.take_changes() == [:released(released, :layout_changed)]
   expect [1, 2, 3].all(finger => controls.owned_by(finger) != changed.name)
   expect is_near(controls.tilt("drive"), 0.0, 0.5)
 }
 
 test "a held stick is stopped by a new size or setting, which the next touch gets" {
-  drive = rover()[0]
+  drive = three_controls()[0]
 
   // Each has what it reads after a push of 150 pixels, and back to 75. The old stick reads 0.25.
   (changed, tilt) = each(
@@ -183,7 +185,7 @@ test "a held stick is stopped by a new size or setting, which the next touch get
   )
 
   var controls = driving()
-  controls.set_layout(rover_with(changed))
+  controls.set_layout(layout_with(changed))
   expect controls.owned_by(1) == "drive" and controls.tilt("drive") == zero
   for x in [300.0, 450.0, 375.0] { controls.move(1, x, 450.0) }
   expect controls.tilt("drive") == zero
@@ -220,9 +222,8 @@ test "a stick that a resize has stopped reads zero until its thumb lands again" 
 
 fn is_drawn_active_at(controls: Controls, x: F64, y: F64) -> Bool {
   shapes = controls.shapes()
-  shapes.map(shape => shape.part) == [:stick_base, :knob] and shapes.all(shape => {
-    shape.is_active and shape.outline is :circle(center, _) and is_near(center, x, y)
-  })
+  shapes.map(shape => shape.part) == [:stick_base, :knob]
+    and shapes.all(shape => shape.is_active and is_near(circle_of(shape).center, x, y))
 }
 
 test "a stopped stick is drawn where it's laid out, and stays stopped when the screen goes back" {

@@ -1,6 +1,6 @@
 import thumbs { Centering, Control, Controls, Pad, Reach, Stick }
 import vectors { vec2 }
-import ./helpers { at, center, real_phone }
+import ./helpers { at, center, real_phone, zero }
 
 test "the default sizes and settings are those in the README" {
   place = at(300.0, 400.0)
@@ -35,7 +35,7 @@ test "by default, a landing over 6 mm outside any control's rim moves and fires 
   for control in every_kind {
     var controls = Controls([control], real_phone)
     controls.touch(1, 420.0 + pixels * angle.cos(), 195.0 + pixels * angle.sin())
-    expect controls.tilt("a") == vec2(0.0, 0.0) and controls.take_changes().is_empty()
+    expect controls.tilt("a") == zero and controls.take_changes().is_empty()
   }
 }
 

@@ -1,5 +1,5 @@
 import thumbs { Button, Change, Control, Controls, Place }
-import ./helpers { center, real_phone, rover }
+import ./helpers { center, horn, lamp, real_phone, rover }
 
 const a = Button.button("a")
 const b = Button.button("b")
@@ -64,8 +64,7 @@ test "a thumb rolls onto a button of its group that's covered, where a landing g
   var controls = Controls(rover + [cover], real_phone)
   controls.touch(1, 666.0, 324.0)
   controls.move(1, 756.0, 288.0)
-  expect controls.take_changes()
-    == [:pressed(:button("horn")), :released(:button("horn"), :moved), :pressed(:button("lamp"))]
+  expect controls.take_changes() == [:pressed(horn), :released(horn, :moved), :pressed(lamp)]
   controls.touch(2, 756.0, 288.0)
   expect controls.take_changes() == [:pressed(:button("cover"))]
 }

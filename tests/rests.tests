@@ -1,9 +1,8 @@
 import thumbs {
   BadPosition, BadRest, Button, Controls, Insets, Place, Rectangle, Rest, Screen, Zone,
 }
-import ./helpers { center, got_at, is_near, real_phone, rover, zoned_rover }
+import ./helpers { center, got_at, horn, is_near, lamp, real_phone, rover, zoned_rover }
 
-const horn = Button.button("horn")
 const heel = Rest { place: Place { anchor: :bottom_left }, width: 40.0, height: 40.0 }
 
 fn rover_with_rest() -> Controls {
@@ -120,7 +119,7 @@ test "zones and rests can be reshaped in mid-drive" {
   controls.move(2, 400.0, 272.0)
   expect is_near(controls.tilt("drive"), 0.0, -1.0)
   controls.move(3, 756.0, 288.0)
-  expect controls.take_changes() == [:released(horn, :moved), :pressed(:button("lamp"))]
+  expect controls.take_changes() == [:released(horn, :moved), :pressed(lamp)]
 
   for finger in 1..=3 { controls.lift(finger) }
   expect got_at(controls, 400.0, 200.0) is none and got_at(controls, 3.0, 385.0) == "drive"

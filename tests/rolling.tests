@@ -1,5 +1,5 @@
 import thumbs { Button, Control, Controls, Insets, Place, Screen, Zone }
-import ./helpers { at, center, left_half, phone, real_phone, right_half }
+import ./helpers { at, center, horn, left_half, phone, real_phone, right_half }
 
 const a = Button.button("a")
 const b = Button.button("b")
@@ -112,11 +112,11 @@ test "a roll that's tied between two buttons goes to the later in the layout" {
   expect controls.owned_by(1) == "b"
 }
 
-const horn = Button.button("horn")
 const fire = Button.button("fire")
 const horn_control = thumbs.button("horn", center, group: "actions")
 const fire_control = thumbs.button("fire", Place { ..center, x: 15.0 }, group: "actions")
 const corner = Place { anchor: :top_left, x: 10.0, y: 10.0 }
+const lamp_control = thumbs.button("lamp", corner, group: "actions")
 
 test "a button that appears beside a resting thumb doesn't fire until the thumb lands again" {
   var controls = Controls([horn_control], real_phone)
@@ -134,14 +134,13 @@ test "a button that appears beside a resting thumb doesn't fire until the thumb 
 }
 
 test "any change to a thumb's group ends its rolls, even one that's undone" {
-  lamp = thumbs.button("lamp", corner, group: "actions")
-  layout = [horn_control, fire_control, lamp]
+  layout = [horn_control, fire_control, lamp_control]
   var controls = Controls(layout, real_phone)
   controls.touch(1, 420.0, 195.0)
   match each(0..6) {
     0 => controls.set_layout([horn_control, fire_control])
-    1 => controls.set_layout([fire_control, horn_control, lamp])
-    2 => controls.set_layout([horn_control, fire_control, Control { ..lamp, reach: 5.0 }])
+    1 => controls.set_layout([fire_control, horn_control, lamp_control])
+    2 => controls.set_layout([horn_control, fire_control, Control { ..lamp_control, reach: 5.0 }])
     3 => controls.set_layout([horn_control, fire_control, thumbs.button("lamp", corner)])
     4 => controls.set_screen(Screen { ..real_phone, insets: Insets { top: 8.0, bottom: 8.0 } })
     else => controls.set_hand(:left)

@@ -3,7 +3,7 @@
 import random
 import thumbs { Button, Control, Controls, Direction, Hand, Screen }
 import vectors { vec2 }
-import ./helpers { at, phone }
+import ./helpers { at, phone, zero }
 
 type Finger = Int where 0 <= it <= 3
 type Spot { column: Int where 0 <= it <= 28, row: Int where 0 <= it <= 6 }
@@ -19,7 +19,6 @@ type Step =
   | set_hand(Hand)
   | set_upright(Bool)
 
-const zero = vec2(0.0, 0.0)
 const names = ["dragged", "floating", "fixed", "pad", "a", "b", "c"]
 
 // The controls are crowded along the line that the spots cover, so that most touches hit one.

@@ -2,7 +2,7 @@ import thumbs { Centering, Controls, Outline, Part, Shape }
 import vectors { vec2 }
 import ./helpers { at, is_near, phone }
 
-fn rover(centering: Centering = :dragged) -> Controls {
+fn one_of_each(centering: Centering = :dragged) -> Controls {
   Controls(
     [
       thumbs.stick("drive", at(300.0, 500.0), diameter: 20.0, centering: centering),
@@ -24,7 +24,7 @@ fn active_parts(controls: Controls) -> List<Part> {
 }
 
 test "at rest, each control is drawn where it was laid out" {
-  shapes = rover().shapes()
+  shapes = one_of_each().shapes()
   expect shapes.map(shape => shape.part) == [
     :stick_base,
     :knob,
@@ -36,7 +36,7 @@ test "at rest, each control is drawn where it was laid out" {
     :button,
   ]
 
-  expect stick_outlines(rover()) == [circle(300.0, 500.0, 100.0), circle(300.0, 500.0, 45.0)]
+  expect stick_outlines(one_of_each()) == [circle(300.0, 500.0, 100.0), circle(300.0, 500.0, 45.0)]
   expect shapes[2].outline == circle(1000.0, 200.0, 100.0)
   expect shapes[7] == Shape {
     control: "boost",
@@ -45,11 +45,11 @@ test "at rest, each control is drawn where it was laid out" {
     is_active: false,
   }
 
-  expect active_parts(rover()).is_empty()
+  expect active_parts(one_of_each()).is_empty()
 }
 
 test "a stick is drawn under the thumb, dragged along, and then sent home" {
-  var controls = rover()
+  var controls = one_of_each()
   controls.touch(1, 200.0, 400.0)
   controls.move(1, 230.0, 400.0)
   expect stick_outlines(controls) == [circle(200.0, 400.0, 100.0), circle(230.0, 400.0, 45.0)]
@@ -57,32 +57,32 @@ test "a stick is drawn under the thumb, dragged along, and then sent home" {
   expect stick_outlines(controls) == [circle(500.0, 400.0, 100.0), circle(600.0, 400.0, 45.0)]
   expect active_parts(controls) == [:stick_base, :knob]
   controls.lift(1)
-  expect controls.shapes() == rover().shapes()
+  expect controls.shapes() == one_of_each().shapes()
 }
 
 test "a knob stops at the rim of a stick that isn't dragged" {
-  var controls = rover(:fixed)
+  var controls = one_of_each(:fixed)
   controls.touch(1, 300.0, 500.0)
   controls.move(1, 300.0, 100.0)
   expect stick_outlines(controls) == [circle(300.0, 500.0, 100.0), circle(300.0, 400.0, 45.0)]
 }
 
 test "a held stick that changes sides is drawn centered, as it reads" {
-  var controls = rover()
+  var controls = one_of_each()
   controls.touch(1, 200.0, 400.0)
   controls.set_hand(:left)
   expect stick_outlines(controls) == [circle(1100.0, 500.0, 100.0), circle(1100.0, 500.0, 45.0)]
 }
 
 test "what's down is lit" {
-  var controls = rover()
+  var controls = one_of_each()
   controls.touch(1, 1060.0, 140.0)
   controls.touch(2, 1200.0, 500.0)
   expect active_parts(controls) == [:pad_base, :arrow(:up), :arrow(:right), :button]
 }
 
 test "an arrow points the way that it presses" {
-  var controls = rover()
+  var controls = one_of_each()
   arrow = controls.shapes()[each(3..7)]
   :triangle(tip, _, _) = arrow.outline else panic("an arrow is a triangle")
   controls.touch(1, tip.x, tip.y)
@@ -90,7 +90,8 @@ test "an arrow points the way that it presses" {
 }
 
 test "an arrow is a triangle that's the same on either side of its direction" {
-  :triangle(tip, one, other) = rover().shapes()[3].outline else panic("an arrow is a triangle")
+  :triangle(tip, one, other) =
+    one_of_each().shapes()[3].outline else panic("an arrow is a triangle")
   expect is_near(tip, 1000.0, 115.0)
     and is_near(one, 1028.0, 155.0)
     and is_near(other, 972.0, 155.0)

@@ -4,10 +4,8 @@ import thumbs {
   Anchor, Button, Control, Controls, Density, Hand, Insets, Kind, Pad, Place, Screen, Stick, Zone,
 }
 import vectors { Vec2, vec2 }
-import ./helpers { is_near, one_of, real_phone, rover }
+import ./helpers { horn, is_near, lamp, one_of, real_phone, rover, zero }
 
-const horn = Button.button("horn")
-const lamp = Button.button("lamp")
 const dense_phone = Screen { ..real_phone, pixels_per_mm: 6.3 }
 const small_phone = Screen { ..dense_phone, width: 640.0, height: 360.0 }
 
@@ -265,7 +263,7 @@ test "an inset or a change of hands disturbs a control just if it moves it" (see
       expect controls.owned_by(1) == "a" and controls.tilt("a") == tilt
       expect controls.take_changes().is_empty()
     } else {
-      expect controls.tilt("a") == vec2(0.0, 0.0) and controls.take_changes().size == presses.size
+      expect controls.tilt("a") == zero and controls.take_changes().size == presses.size
     }
   }
 }

@@ -1,11 +1,9 @@
 import thumbs { BadPosition, Centering, Control, Controls, DeadZone, Diameter, Screen, Stick }
 import vectors { vec2 }
-import ./helpers { at, is_near, lower_left, phone, real_phone }
-
-const zero = vec2(0.0, 0.0)
+import ./helpers { at, circle_of, is_near, lower_left, phone, real_phone, zero }
 
 // The stick has a radius of 100 pixels, and reaches 250 more, or 60 if it's fixed.
-fn rover(centering: Centering = :dragged, dead_zone: DeadZone = 0.0) -> Controls {
+fn stick_beside_horn(centering: Centering = :dragged, dead_zone: DeadZone = 0.0) -> Controls {
   Controls(
     [
       thumbs.stick(
@@ -22,7 +20,7 @@ fn rover(centering: Centering = :dragged, dead_zone: DeadZone = 0.0) -> Controls
 }
 
 test "a floating stick reads zero where it's touched, and is measured from there" {
-  var controls = rover(each(Centering.floating, Centering.dragged))
+  var controls = stick_beside_horn(each(Centering.floating, Centering.dragged))
   controls.touch(1, 100.0, 600.0)
   expect controls.owned_by(1) == "drive" and controls.tilt("drive") == zero
   controls.move(1, 130.0, 560.0)
@@ -38,7 +36,7 @@ test "it reads zero in the very corner of the glass too" {
 }
 
 test "a fixed stick is measured from where it was laid out" {
-  var controls = rover(:fixed)
+  var controls = stick_beside_horn(:fixed)
   controls.touch(1, 250.0, 400.0)
   expect is_near(controls.tilt("drive"), -0.5, 0.0)
   controls.move(1, 300.0, 900.0)
@@ -70,7 +68,7 @@ test "a stick that floats, or is given a wide reach, is found from far away" {
 }
 
 test "a dragged center follows an overshoot, so turning back is short" {
-  var controls = rover(:dragged)
+  var controls = stick_beside_horn(:dragged)
   controls.touch(1, 300.0, 400.0)
   controls.move(1, 800.0, 400.0)
   expect is_near(controls.tilt("drive"), 1.0, 0.0)
@@ -81,7 +79,7 @@ test "a dragged center follows an overshoot, so turning back is short" {
 }
 
 test "a center that only floats stays where the thumb landed" {
-  var controls = rover(:floating)
+  var controls = stick_beside_horn(:floating)
   controls.touch(1, 300.0, 400.0)
   controls.move(1, 800.0, 400.0)
   controls.move(1, 650.0, 400.0)
@@ -89,14 +87,14 @@ test "a center that only floats stays where the thumb landed" {
 }
 
 test "a diagonal is no faster than straight on" {
-  var controls = rover(each(Centering.all))
+  var controls = stick_beside_horn(each(Centering.all))
   controls.touch(1, 300.0, 400.0)
   controls.move(1, 600.0, 0.0)
   expect is_near(controls.tilt("drive"), 0.6, 0.8)
 }
 
 test "the tilt grows smoothly from the edge of the dead zone" {
-  var controls = rover(dead_zone: 0.2)
+  var controls = stick_beside_horn(dead_zone: 0.2)
   controls.touch(1, 300.0, 400.0)
   for (pixels, tilt) in [(19.0, 0.0), (20.0, 0.0), (24.0, 0.05), (60.0, 0.5), (100.0, 1.0)] {
     controls.move(1, 300.0 + pixels, 400.0)
@@ -105,7 +103,7 @@ test "the tilt grows smoothly from the edge of the dead zone" {
 }
 
 test "a thumb keeps its stick over a button and off the glass" {
-  var controls = rover(each(Centering.all))
+  var controls = stick_beside_horn(each(Centering.all))
   controls.touch(1, 300.0, 400.0)
   for x in [600.0, 1e9, -1e9] {
     controls.move(1, x, 400.0)
@@ -116,7 +114,7 @@ test "a thumb keeps its stick over a button and off the glass" {
 }
 
 test "a second finger can't steer a stick, or inherit it" {
-  var controls = rover()
+  var controls = stick_beside_horn()
   controls.touch(1, 300.0, 400.0)
   controls.move(1, 350.0, 400.0)
   controls.touch(2, 300.0, 400.0)
@@ -144,13 +142,13 @@ test "a stray finger beside a held stick doesn't get the other stick" {
 }
 
 test "a near miss of a button isn't taken by a stick's wide reach" {
-  var controls = rover()
+  var controls = stick_beside_horn()
   controls.touch(1, 520.0, 400.0)
   expect controls.owned_by(1) == "horn"
 }
 
 test "a move to an impossible position changes nothing" {
-  var controls = rover()
+  var controls = stick_beside_horn()
   controls.touch(1, 300.0, 400.0)
   controls.move(1, 350.0, 400.0)
   expect controls.move(1, each(F64.nan(), F64.infinity(), 2e9), 400.0) fails BadPosition { .. }
@@ -174,14 +172,13 @@ test "no size, screen or path tilts a stick past full" (
   }
 
   var controls = Controls([control], screen)
-  :circle(home, _) = controls.shapes()[0].outline else panic("a stick's base is a circle")
+  home = circle_of(controls.shapes()[0]).center
   controls.touch(1, home.x, home.y)
   expect controls.owned_by(1) == "drive"
   for (x, y) in path {
     controls.move(1, x, y)
     expect controls.tilt("drive").length() <= 1.0
-    :circle(center, _) = controls.shapes()[0].outline else panic("a stick's base is a circle")
-    expect center.is_finite()
+    expect circle_of(controls.shapes()[0]).center.is_finite()
   }
 }
 
@@ -196,7 +193,7 @@ test "the smallest of moves gives a tilt that's a number" {
 
 // Rounding once took some of these a hair past 1, such as 76 right and 116 up.
 test "no direction reads past full tilt, even by rounding" {
-  var controls = rover(:floating)
+  var controls = stick_beside_horn(:floating)
   controls.touch(1, 300.0, 400.0)
   for right in 0..=150 {
     for up in 0..=150 {

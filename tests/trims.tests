@@ -1,8 +1,8 @@
 import thumbs { BadTrim, Centering, Controls, DeadZone, Hand, Place, Screen, Trim }
 import vectors { vec2 }
-import ./helpers { center, is_near, lower_left, real_phone, rover, zoned_rover }
-
-const zero = vec2(0.0, 0.0)
+import ./helpers {
+  center, circle_of, horn, is_near, lamp, lower_left, real_phone, rover, zero, zoned_rover,
+}
 
 fn trimmed_rover(trim: F64) -> Controls {
   var controls = zoned_rover()
@@ -61,8 +61,7 @@ test "a trim steers the same way forward and backward, and doesn't move the knob
   drive_ahead(edit controls)
   drive_ahead(edit plain)
   expect is_near(controls.tilt("drive"), 0.1, 0.5) and controls.shapes() == plain.shapes()
-  :circle(knob, _) = controls.shapes()[1].outline else panic("a knob is a circle")
-  expect is_near(knob, 210.0, 210.4)
+  expect is_near(circle_of(controls.shapes()[1]).center, 210.0, 210.4)
   controls.move(1, 210.0, 289.6)
   expect is_near(controls.tilt("drive"), 0.1, -0.5)
   controls.move(1, 249.6, 250.0)
@@ -120,15 +119,15 @@ test "a new trim shows at once, and the other thumb keeps its button and its rol
   var controls = zoned_rover()
   drive_ahead(edit controls)
   controls.touch(2, 666.0, 324.0)
-  expect controls.take_changes() == [:pressed(:button("horn"))]
+  expect controls.take_changes() == [:pressed(horn)]
   for trim in [0.05, 0.1, 0.0] {
     controls.set_trim("drive", trim)
     expect is_near(controls.tilt("drive"), trim, 0.5)
-    expect controls.is_down(:button("horn")) and controls.take_changes().is_empty()
+    expect controls.is_down(horn) and controls.take_changes().is_empty()
   }
 
   controls.move(2, 756.0, 288.0)
-  expect controls.take_changes() == [:released(:button("horn"), :moved), :pressed(:button("lamp"))]
+  expect controls.take_changes() == [:released(horn, :moved), :pressed(lamp)]
 }
 
 test "a trim isn't mirrored for the left hand" {
@@ -168,7 +167,7 @@ test "a trim does nothing to another stick, or to a button" {
   controls.move(2, 720.0, 62.4)
   expect is_near(controls.tilt("drive"), 0.1, 0.5) and is_near(controls.tilt("look"), 0.0, 0.5)
   controls.touch(3, 666.0, 324.0)
-  expect controls.take_changes() == [:pressed(:button("horn"))] and controls.tilt("horn") == zero
+  expect controls.take_changes() == [:pressed(horn)] and controls.tilt("horn") == zero
 }
 
 test "a trim doesn't move a rover that nobody is pushing" (trim: Trim, centering: Centering) {

@@ -1,9 +1,8 @@
 // The package can't see every turn of the device, so README.md has the app cancel every touch.
 import thumbs { Controls, Hand, Insets, Screen }
 import vectors { vec2 }
-import ./helpers { real_phone, rover }
+import ./helpers { circle_of, real_phone, rover, zero }
 
-const zero = vec2(0.0, 0.0)
 const square = Screen { ..real_phone, width: 600.0, height: 600.0 }
 
 fn turn(edit controls: Controls, screen: Screen) {
@@ -39,10 +38,7 @@ test "no turn of any screen drives the rover or presses a button" (
 ) {
   before = Screen { ..real_phone, width: F64(width), height: F64(each(width, height)) }
   var controls = Controls(rover, before, hand), screen = before
-  var fingers = controls.shapes().filter_map(shape => {
-    if shape.outline is :circle(center, _) { center } else { none }
-  })
-
+  var fingers = controls.shapes().map(shape => circle_of(shape).center)
   for finger, at in fingers { controls.touch(finger, at.x, at.y) }
   expect controls.take_changes().size == 2
   for _ in 0..each(1..=3) {

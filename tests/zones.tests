@@ -1,7 +1,7 @@
 import thumbs { BadZone, Control, Controls, Hand, Insets, Place, Rectangle, Screen, Zone, ZoneHint }
 import vectors { vec2 }
 import ./helpers {
-  center, got_at, is_near, left_half, lower_left, real_phone, right_half, rover, zoned_rover,
+  center, got_at, is_near, left_half, lower_left, real_phone, right_half, rover, zero, zoned_rover,
 }
 
 const notched = Screen { ..real_phone, insets: Insets { left: 60.0 } }
@@ -137,9 +137,9 @@ test "a new reach stops a stick, even though its zone leaves the reach unused" {
   controls.move(1, 210.0, 150.0)
   expect is_near(controls.tilt("drive"), 0.0, 1.0)
   controls.set_layout([thumbs.stick("drive", lower_left, reach: 10.0), rover[1], rover[2]])
-  expect controls.owned_by(1) == "drive" and controls.tilt("drive") == vec2(0.0, 0.0)
+  expect controls.owned_by(1) == "drive" and controls.tilt("drive") == zero
   controls.move(1, 210.0, 140.0)
-  expect controls.owned_by(1) == "drive" and controls.tilt("drive") == vec2(0.0, 0.0)
+  expect controls.owned_by(1) == "drive" and controls.tilt("drive") == zero
   controls.lift(1)
   controls.touch(1, 400.0, 100.0)
   expect controls.owned_by(1) == "drive"
