@@ -70,6 +70,8 @@ test "a finger that gets nothing for another reason isn't resting" {
   expect got_at(controls, x, y) is none and not rests_at(controls, x, y)
 }
 
+type Ending = lifts | is_canceled | lands_again
+
 test "a finger rests until its own touch ends, in any way" {
   var controls = rover_with_rest()
   for finger in [1, 2] { controls.touch(finger, 3.0, 385.0) }
@@ -78,10 +80,10 @@ test "a finger rests until its own touch ends, in any way" {
   controls.set_layout([])
   expect controls.touch(1, F64.nan(), 0.0) fails BadPosition { .. }
   expect controls.is_resting(1)
-  match each(0..3) {
-    0 => controls.lift(1)
-    1 => controls.cancel(1)
-    else => controls.touch(1, 200.0, 200.0)
+  match each(Ending.all) {
+    :lifts => controls.lift(1)
+    :is_canceled => controls.cancel(1)
+    :lands_again => controls.touch(1, 200.0, 200.0)
   }
 
   expect not controls.is_resting(1) and controls.is_resting(2)

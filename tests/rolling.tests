@@ -133,17 +133,21 @@ test "a button that appears beside a resting thumb doesn't fire until the thumb 
   expect controls.take_changes() == [:released(fire, :moved), :pressed(horn)]
 }
 
+type GroupChange = removal | new_order | new_reach | ungrouping | new_insets | new_hand
+
 test "any change to a thumb's group ends its rolls, even one that's undone" {
   layout = [horn_control, fire_control, lamp_control]
   var controls = Controls(layout, real_phone)
   controls.touch(1, 420.0, 195.0)
-  match each(0..6) {
-    0 => controls.set_layout([horn_control, fire_control])
-    1 => controls.set_layout([fire_control, horn_control, lamp_control])
-    2 => controls.set_layout([horn_control, fire_control, Control { ..lamp_control, reach: 5.0 }])
-    3 => controls.set_layout([horn_control, fire_control, thumbs.button("lamp", corner)])
-    4 => controls.set_screen(Screen { ..real_phone, insets: Insets { top: 8.0, bottom: 8.0 } })
-    else => controls.set_hand(:left)
+  match each(GroupChange.all) {
+    :removal => controls.set_layout([horn_control, fire_control])
+    :new_order => controls.set_layout([fire_control, horn_control, lamp_control])
+    :new_reach =>
+      controls.set_layout([horn_control, fire_control, Control { ..lamp_control, reach: 5.0 }])
+    :ungrouping => controls.set_layout([horn_control, fire_control, thumbs.button("lamp", corner)])
+    :new_insets =>
+      controls.set_screen(Screen { ..real_phone, insets: Insets { top: 8.0, bottom: 8.0 } })
+    :new_hand => controls.set_hand(:left)
   }
 
   controls.set_layout(layout)
@@ -195,13 +199,17 @@ test "a thumb rolls into another button's zone once it's clearly nearer to that 
   expect controls.take_changes() == [:released(a, :moved), :pressed(b)]
 }
 
+type ZoneChange = other_grows | own_shrinks | other_goes | insets_move_both
+
 test "a change to a zone of the group ends a thumb's rolls until it lands again" {
   var controls = pressing_one_of_two_halves()
-  match each(0..4) {
-    0 => controls.set_zones(Map.of_pairs([("a", left_half), ("b", Zone { left: 0.25 })]))
-    1 => controls.set_zones(Map.of_pairs([("a", Zone { right: 0.4 }), ("b", right_half)]))
-    2 => controls.set_zones(Map.of_pairs([("a", left_half)]))
-    else => controls.set_screen(Screen { ..real_phone, insets: Insets { top: 8.0, bottom: 8.0 } })
+  match each(ZoneChange.all) {
+    :other_grows => controls.set_zones(Map.of_pairs([("a", left_half), ("b", Zone { left: 0.25 })]))
+    :own_shrinks =>
+      controls.set_zones(Map.of_pairs([("a", Zone { right: 0.4 }), ("b", right_half)]))
+    :other_goes => controls.set_zones(Map.of_pairs([("a", left_half)]))
+    :insets_move_both =>
+      controls.set_screen(Screen { ..real_phone, insets: Insets { top: 8.0, bottom: 8.0 } })
   }
 
   controls.move(1, 720.0, 195.0)

@@ -1,4 +1,4 @@
-import thumbs { Centering, Controls, Outline, Part, Shape }
+import thumbs { Centering, Controls, Direction, Outline, Part, Shape }
 import vectors { vec2 }
 import ./helpers { at, is_near, phone }
 
@@ -83,10 +83,11 @@ test "what's down is lit" {
 
 test "an arrow points the way that it presses" {
   var controls = one_of_each()
-  arrow = controls.shapes()[each(3..7)]
+  part = Part.arrow(each(Direction.all))
+  arrow = controls.shapes().first_where(shape => shape.part == part) else panic("it's drawn")
   :triangle(tip, _, _) = arrow.outline else panic("an arrow is a triangle")
   controls.touch(1, tip.x, tip.y)
-  expect active_parts(controls) == [:pad_base, arrow.part]
+  expect active_parts(controls) == [:pad_base, part]
 }
 
 test "an arrow is a triangle that's the same on either side of its direction" {

@@ -70,7 +70,7 @@ test "a trim steers the same way forward and backward, and doesn't move the knob
   expect is_near(controls.tilt("drive"), -0.4, 0.0)
 }
 
-test "the largest trims are added in full, and outweigh a small push the other way" {
+test "at half tilt the largest trims are added in full, and can reverse a mostly forward push's x" {
   var controls = trimmed_rover(-0.25)
   controls.touch(1, 210.0, 250.0)
   controls.move(1, 233.76, 218.32)
