@@ -1,6 +1,9 @@
 import thumbs { Button, Centering, Control, Controls, DuplicateName, Insets, Place, Screen, Stick }
 import vectors { vec2 }
-import ./helpers { at, circle_of, is_near, lower_left, phone, real_phone, zero }
+import ./helpers {
+  at, circle_of, dense_phone, is_near, lamp, lower_left, phone, real_phone, rover, small_phone,
+  zero,
+}
 
 const boost = Button.button("boost")
 const pan_left = Button.pad("pan", :left)
@@ -234,4 +237,64 @@ test "a stopped stick is drawn where it's laid out, and stays stopped when the s
     controls.move(1, 144.0, y)
     expect controls.tilt("drive") == zero and is_drawn_active_at(controls, 144.0, 270.0)
   }
+}
+
+// ## Screens whose numbers aren't round
+// rounding.tests tries these rules on random screens.
+
+test "a far inset doesn't stop a left-handed stick, but a near one of 0.01 pixels does" {
+  var controls = Controls(rover, dense_phone, :left)
+  controls.touch(1, 689.0, 264.0)
+  controls.move(1, 689.0, 164.0)
+  expect is_near(controls.tilt("drive"), 0.0, 1.0)
+  controls.set_screen(Screen { ..dense_phone, insets: Insets { left: 47.6 } })
+  expect is_near(controls.tilt("drive"), 0.0, 1.0)
+  controls.move(1, 689.0, 160.0)
+  expect is_near(controls.tilt("drive"), 0.0, 1.0)
+  controls.set_screen(Screen { ..dense_phone, insets: Insets { left: 47.6, right: 0.01 } })
+  expect is_near(controls.tilt("drive"), 0.0, 0.0)
+}
+
+test "a far inset doesn't release a left-handed button" {
+  var controls = Controls(rover, small_phone, :left)
+  controls.touch(1, 88.0, 253.0)
+  expect controls.take_changes() == [:pressed(lamp)]
+  controls.set_screen(Screen { ..small_phone, insets: Insets { right: 48.0 } })
+  expect controls.is_down(lamp) and controls.owned_by(1) == "lamp"
+  expect controls.take_changes().is_empty()
+}
+
+test "neither equal insets nor a change of hands stops a centered stick" {
+  screen = Screen { ..real_phone, width: 2400.0 / 2.625 }
+  var controls = Controls([thumbs.stick("drive", Place { anchor: :bottom, y: 20.0 })], screen)
+  controls.touch(1, 457.0, 270.0)
+  controls.move(1, 457.0, 170.0)
+  expect is_near(controls.tilt("drive"), 0.0, 1.0)
+  bar = 128.0 / 2.625
+  controls.set_screen(Screen { ..screen, insets: Insets { left: bar, right: bar } })
+  expect is_near(controls.tilt("drive"), 0.0, 1.0)
+  controls.set_hand(:left)
+  expect is_near(controls.tilt("drive"), 0.0, 1.0)
+}
+
+test "a control that an inset has spared isn't disturbed by a new order" {
+  var controls = Controls(rover, small_phone, :left)
+  controls.touch(1, 88.0, 253.0)
+  controls.set_screen(Screen { ..small_phone, insets: Insets { right: 48.0 } })
+  controls.set_layout(rover.reversed())
+  expect controls.take_changes() == [:pressed(lamp)]
+}
+
+test "a move of 0.001 pixels disturbs a control, even in steps that are too small to notice" {
+  steps = each(1, 10, 1000)
+  is_across = each(true, false)
+  var controls = Controls(rover, dense_phone)
+  controls.touch(1, 752.0, 283.0)
+  for step in 1..=steps {
+    inset = 0.001 * F64(step) / F64(steps)
+    insets = if is_across { Insets { right: inset } } else { Insets { bottom: inset } }
+    controls.set_screen(Screen { ..dense_phone, insets })
+  }
+
+  expect controls.take_changes() == [:pressed(lamp), :released(lamp, :layout_changed)]
 }

@@ -12,6 +12,10 @@ pub fn at(x: F64, y: F64) -> Place { Place { anchor: :top_left, x: x / 10.0, y: 
 // The same width at a real phone's density, where a default button's radius is 39 pixels.
 pub const real_phone = Screen { width: 840.0, height: 390.0, pixels_per_mm: 6.0 }
 
+// On these, a millimeter isn't a whole number of pixels, so positions get rounded.
+pub const dense_phone = Screen { ..real_phone, pixels_per_mm: 6.3 }
+pub const small_phone = Screen { ..dense_phone, width: 640.0, height: 360.0 }
+
 // These are (420, 195) and (144, 270) on the real phone.
 pub const center = Place { anchor: :center }
 pub const lower_left = Place { anchor: :bottom_left, x: 24.0, y: 20.0 }

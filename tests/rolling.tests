@@ -1,5 +1,7 @@
 import thumbs { Button, Control, Controls, Insets, Place, Screen, Zone }
-import ./helpers { at, center, horn, left_half, phone, real_phone, right_half }
+import ./helpers {
+  at, center, horn, lamp, left_half, phone, real_phone, right_half, rover, small_phone,
+}
 
 const a = Button.button("a")
 const b = Button.button("b")
@@ -111,6 +113,8 @@ test "a roll that's tied between two buttons goes to the later in the layout" {
   controls.move(1, each(400.0, 450.0), 400.0)
   expect controls.owned_by(1) == "b"
 }
+
+// ## Layout changes
 
 const fire = Button.button("fire")
 const horn_control = thumbs.button("horn", center, group: "actions")
@@ -234,4 +238,58 @@ test "setting a group's zones just as they were doesn't affect rolls" {
   controls.set_zones(Map.of_pairs([("b", right_half), ("pause", Zone {}), ("a", left_half)]))
   controls.move(1, 450.0, 195.0)
   expect controls.owned_by(1) == "b"
+}
+
+// ## Screens whose numbers aren't round
+// rounding.tests tries these rules on random screens.
+
+test "a far inset doesn't end a left thumb's rolls" {
+  var controls = Controls(rover, small_phone, :left)
+  controls.touch(1, 183.0, 291.0)
+  expect controls.take_changes() == [:pressed(horn)]
+  controls.set_screen(Screen { ..small_phone, insets: Insets { right: 48.0 } })
+  controls.move(1, 88.0, 253.0)
+  expect controls.take_changes() == [:released(horn, :moved), :pressed(lamp)]
+}
+
+// Finger 1 holds "down", which is at (422, 318). "up" is at (422, 210), and has this zone.
+fn holding_down(zone: Zone) -> Controls {
+  layout = [
+    thumbs.button("up", Place { anchor: :bottom, y: 30.0 }, group: "lift"),
+    thumbs.button("down", Place { anchor: :bottom, y: 12.0 }, group: "lift"),
+  ]
+
+  var controls = Controls(layout, Screen { ..real_phone, width: 844.0 })
+  controls.set_zones(Map.of_pairs([("up", zone)]))
+  controls.touch(1, 422.0, 318.0)
+  expect controls.take_changes() == [:pressed(:button("down"))]
+  controls
+}
+
+test "a change of hands doesn't end the rolls in a centered group with a centered zone" {
+  var controls = holding_down(Zone { left: 0.3, right: 0.7 })
+  controls.set_hand(:left)
+  controls.move(1, 422.0, 210.0)
+  expect controls.take_changes() == [:released(:button("down"), :moved), :pressed(:button("up"))]
+}
+
+test "a change of hands ends a centered group's rolls if it moves a zone" {
+  var controls = holding_down(Zone { left: 0.3, right: 0.6 })
+  controls.set_hand(:left)
+  controls.move(1, 422.0, 210.0)
+  expect controls.take_changes().is_empty()
+}
+
+test "an inset that moves only a zone by 0.001 pixels ends the rolls, even in ten steps" {
+  var controls = holding_down(Zone { left: 0.3, right: 0.7 })
+  var twin = copy controls
+  for step in 1..=10 {
+    controls.set_screen(Screen { ..controls.screen, insets: Insets { top: 0.0001 * F64(step) } })
+  }
+
+  expect controls.is_down(:button("down"))
+  controls.move(1, 422.0, 210.0)
+  expect controls.take_changes().is_empty() and controls.owned_by(1) == "down"
+  twin.move(1, 422.0, 210.0)
+  expect twin.take_changes() == [:released(:button("down"), :moved), :pressed(:button("up"))]
 }

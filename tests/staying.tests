@@ -6,117 +6,6 @@ import thumbs {
 import vectors { Vec2, vec2 }
 import ./helpers { horn, is_near, lamp, one_of, real_phone, rover, zero }
 
-const dense_phone = Screen { ..real_phone, pixels_per_mm: 6.3 }
-const small_phone = Screen { ..dense_phone, width: 640.0, height: 360.0 }
-
-test "a far inset doesn't stop a left-handed stick, but a near one of 0.01 pixels does" {
-  var controls = Controls(rover, dense_phone, :left)
-  controls.touch(1, 689.0, 264.0)
-  controls.move(1, 689.0, 164.0)
-  expect is_near(controls.tilt("drive"), 0.0, 1.0)
-  controls.set_screen(Screen { ..dense_phone, insets: Insets { left: 47.6 } })
-  expect is_near(controls.tilt("drive"), 0.0, 1.0)
-  controls.move(1, 689.0, 160.0)
-  expect is_near(controls.tilt("drive"), 0.0, 1.0)
-  controls.set_screen(Screen { ..dense_phone, insets: Insets { left: 47.6, right: 0.01 } })
-  expect is_near(controls.tilt("drive"), 0.0, 0.0)
-}
-
-test "a far inset doesn't release a left-handed button" {
-  var controls = Controls(rover, small_phone, :left)
-  controls.touch(1, 88.0, 253.0)
-  expect controls.take_changes() == [:pressed(lamp)]
-  controls.set_screen(Screen { ..small_phone, insets: Insets { right: 48.0 } })
-  expect controls.is_down(lamp) and controls.owned_by(1) == "lamp"
-  expect controls.take_changes().is_empty()
-}
-
-test "a far inset doesn't end a left thumb's rolls" {
-  var controls = Controls(rover, small_phone, :left)
-  controls.touch(1, 183.0, 291.0)
-  expect controls.take_changes() == [:pressed(horn)]
-  controls.set_screen(Screen { ..small_phone, insets: Insets { right: 48.0 } })
-  controls.move(1, 88.0, 253.0)
-  expect controls.take_changes() == [:released(horn, :moved), :pressed(lamp)]
-}
-
-test "neither equal insets nor a change of hands stops a centered stick" {
-  screen = Screen { ..real_phone, width: 2400.0 / 2.625 }
-  var controls = Controls([thumbs.stick("drive", Place { anchor: :bottom, y: 20.0 })], screen)
-  controls.touch(1, 457.0, 270.0)
-  controls.move(1, 457.0, 170.0)
-  expect is_near(controls.tilt("drive"), 0.0, 1.0)
-  bar = 128.0 / 2.625
-  controls.set_screen(Screen { ..screen, insets: Insets { left: bar, right: bar } })
-  expect is_near(controls.tilt("drive"), 0.0, 1.0)
-  controls.set_hand(:left)
-  expect is_near(controls.tilt("drive"), 0.0, 1.0)
-}
-
-test "a control that an inset has spared isn't disturbed by a new order" {
-  var controls = Controls(rover, small_phone, :left)
-  controls.touch(1, 88.0, 253.0)
-  controls.set_screen(Screen { ..small_phone, insets: Insets { right: 48.0 } })
-  controls.set_layout(rover.reversed())
-  expect controls.take_changes() == [:pressed(lamp)]
-}
-
-test "a move of 0.001 pixels disturbs a control, even in steps that are too small to notice" {
-  steps = each(1, 10, 1000)
-  is_across = each(true, false)
-  var controls = Controls(rover, dense_phone)
-  controls.touch(1, 752.0, 283.0)
-  for step in 1..=steps {
-    inset = 0.001 * F64(step) / F64(steps)
-    insets = if is_across { Insets { right: inset } } else { Insets { bottom: inset } }
-    controls.set_screen(Screen { ..dense_phone, insets })
-  }
-
-  expect controls.take_changes() == [:pressed(lamp), :released(lamp, :layout_changed)]
-}
-
-// Finger 1 holds "down", which is at (422, 318). "up" is at (422, 210), and has this zone.
-fn holding_down(zone: Zone) -> Controls {
-  layout = [
-    thumbs.button("up", Place { anchor: :bottom, y: 30.0 }, group: "lift"),
-    thumbs.button("down", Place { anchor: :bottom, y: 12.0 }, group: "lift"),
-  ]
-
-  var controls = Controls(layout, Screen { ..real_phone, width: 844.0 })
-  controls.set_zones(Map.of_pairs([("up", zone)]))
-  controls.touch(1, 422.0, 318.0)
-  expect controls.take_changes() == [:pressed(:button("down"))]
-  controls
-}
-
-test "a change of hands doesn't end the rolls in a centered group with a centered zone" {
-  var controls = holding_down(Zone { left: 0.3, right: 0.7 })
-  controls.set_hand(:left)
-  controls.move(1, 422.0, 210.0)
-  expect controls.take_changes() == [:released(:button("down"), :moved), :pressed(:button("up"))]
-}
-
-test "a change of hands ends them if the zone moves" {
-  var controls = holding_down(Zone { left: 0.3, right: 0.6 })
-  controls.set_hand(:left)
-  controls.move(1, 422.0, 210.0)
-  expect controls.take_changes().is_empty()
-}
-
-test "an inset that moves only a zone by 0.001 pixels ends them, even in ten steps" {
-  var controls = holding_down(Zone { left: 0.3, right: 0.7 })
-  var twin = copy controls
-  for step in 1..=10 {
-    controls.set_screen(Screen { ..controls.screen, insets: Insets { top: 0.0001 * F64(step) } })
-  }
-
-  expect controls.is_down(:button("down"))
-  controls.move(1, 422.0, 210.0)
-  expect controls.take_changes().is_empty() and controls.owned_by(1) == "down"
-  twin.move(1, 422.0, 210.0)
-  expect twin.take_changes() == [:released(:button("down"), :moved), :pressed(:button("up"))]
-}
-
 // The drawn cases count whole pixels of the device, so they can tell exactly what has moved. The
 // package is given lengths in a larger or a smaller unit, which rounds them.
 data Device { width: Int, height: Int, unit: F64, density: Density }
