@@ -1,5 +1,6 @@
 // A slow, plain version of the package, written from README.md and NOTES.md. It shares only the
 // public types with the real one, and has to stay that way. agreement.tests compares the two.
+// This works in floats, so whole_pixels.tests is a separate model for questions of rounding.
 import thumbs { Button, Control, Direction, Hand, Rectangle, Rest, Screen, Zone }
 import vectors { Vec2, vec2 }
 

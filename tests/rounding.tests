@@ -1,18 +1,9 @@
-// Insets and changes of hands, on screens whose numbers aren't round.
+// Checks on random screens that an inset or a change of hands affects just the controls that it
+// really moves, however their positions round. whole_pixels.tests says exactly which those are.
 import random { Rng }
-import thumbs {
-  Anchor, Button, Control, Controls, Density, Hand, Insets, Kind, Pad, Place, Screen, Stick, Zone,
-}
-import vectors { Vec2, vec2 }
-import ./helpers { horn, is_near, lamp, one_of, real_phone, rover, zero }
-
-// The drawn cases count whole pixels of the device, so they can tell exactly what has moved. The
-// package is given lengths in a larger or a smaller unit, which rounds them.
-data Device { width: Int, height: Int, unit: F64, density: Density }
-data Setting { left: Int, top: Int, right: Int, bottom: Int, hand: Hand }
-data Spot { anchor: Anchor, x: Int, y: Int, is_mirrored: Bool }
-
-const radius = 60
+import thumbs { Anchor, Control, Controls, Hand, Kind, Pad, Stick, Zone }
+import ./helpers { one_of, zero }
+import ./whole_pixels { Case, Device, Setting, Spot, radius }
 
 fn any_device(edit rng: Rng) -> Device {
   Device {
@@ -46,9 +37,6 @@ fn any_spot(edit rng: Rng, device: Device) -> Spot {
   }
 }
 
-// A thumb's control is "a". Its group also has "b".
-data Case { device: Device, before: Setting, after: Setting, a: Spot, b: Spot }
-
 fn any_case(edit rng: Rng) -> Case {
   device = any_device(edit rng)
   bare = Setting { left: 0, top: 0, right: 0, bottom: 0, hand: one_of(edit rng, Hand.all) }
@@ -57,83 +45,19 @@ fn any_case(edit rng: Rng) -> Case {
   Case { device, before, after, a: any_spot(edit rng, device), b: any_spot(edit rng, device) }
 }
 
-// A center in halves of the device's pixels.
-fn Case.center(self, spot: Spot, setting: Setting) -> (Int, Int) {
-  (left, right) = (setting.left, @device.width - setting.right)
-  (top, bottom) = (setting.top, @device.height - setting.bottom)
-  name = spot.anchor.name
-  x = halves_along(left, right, name.contains("left"), name.contains("right"), spot.x)
-  y = halves_along(top, bottom, name.contains("top"), name.contains("bottom"), spot.y)
-  (if setting.hand == :left and spot.is_mirrored { 2 * (left + right) - x } else { x }, y)
-}
-
-fn halves_along(low: Int, high: Int, is_low: Bool, is_high: Bool, inward: Int) -> Int {
-  if high - low < 2 * radius { return low + high }
-  wanted = if is_low {
-    2 * (low + inward)
-  } else if is_high {
-    2 * (high - inward)
-  } else {
-    low + high + 2 * inward
-  }
-
-  wanted.clamp(2 * (low + radius), 2 * (high - radius))
-}
-
-// Whether neither the new insets nor the new hand, which is set after them, moves this spot.
-fn Case.stays(self, spot: Spot) -> Bool {
-  between = Setting { ..@after, hand: @before.hand }
-  @center(spot, @before) == @center(spot, between)
-    and @center(spot, between) == @center(spot, @after)
-}
-
-fn Case.pixels(self, length: Int) -> F64 { F64(length) / @device.unit }
-
-// No length can be over a million millimeters, so the largest screens are denser.
-fn Case.density(self) -> Density {
-  @device.density * if @device.unit < 1.0 { 100.0 } else { 1.0 }
-}
-
-fn Case.point(self, spot: Spot, setting: Setting) -> Vec2<F64> {
-  (x, y) = @center(spot, setting)
-  vec2(@pixels(x), @pixels(y)) / 2.0
-}
-
-fn Case.screen(self, setting: Setting) -> Screen {
-  insets = Insets {
-    left: @pixels(setting.left),
-    top: @pixels(setting.top),
-    right: @pixels(setting.right),
-    bottom: @pixels(setting.bottom),
-  }
-
-  Screen {
-    width: @pixels(@device.width),
-    height: @pixels(@device.height),
-    pixels_per_mm: @density(),
-    insets,
-  }
-}
-
-fn Case.control(self, name: Str, kind: Kind, spot: Spot) -> Control {
-  (x, y) = (@pixels(spot.x) / @density(), @pixels(spot.y) / @density())
-  place = Place { anchor: spot.anchor, x, y, is_mirrored: spot.is_mirrored }
-  Control { name, kind, place, diameter: @pixels(2 * radius) / @density(), reach: 0.0 }
-}
-
 // Finger 1 is on "a", halfway from its center to its right rim.
-fn Case.holding(self, layout: [Control], zones: Map<Text, Zone> = Map()) -> Controls {
-  var controls = Controls(layout, @screen(@before), @before.hand)
+fn holding(case: Case, layout: [Control], zones: Map<Text, Zone> = Map()) -> Controls {
+  var controls = Controls(layout, case.screen(case.before), case.before.hand)
   controls.set_zones(zones)
-  at = @point(@a, @before)
-  controls.touch(1, at.x + @pixels(radius / 2), at.y)
+  at = case.point(case.a, case.before)
+  controls.touch(1, at.x + case.pixels(radius / 2), at.y)
   expect controls.owned_by(1) == "a"
   controls
 }
 
-fn Case.change(self, edit controls: Controls) {
-  controls.set_screen(@screen(@after))
-  controls.set_hand(@after.hand)
+fn change(case: Case, edit controls: Controls) {
+  controls.set_screen(case.screen(case.after))
+  controls.set_hand(case.after.hand)
 }
 
 test "an inset or a change of hands disturbs a control just if it moves it" (seed: u32) {
@@ -143,11 +67,11 @@ test "an inset or a change of hands disturbs a control just if it moves it" (see
   for _ in 0..30 {
     case = any_case(edit rng)
     kind = one_of(edit rng, [stick, pad, Kind.button(none)])
-    var controls = case.holding([case.control("a", kind, case.a)])
+    var controls = holding(case, [case.control("a", kind, case.a)])
     tilt = controls.tilt("a")
     presses = controls.take_changes()
     expect tilt.x > 0.0 or presses.size == 1
-    case.change(edit controls)
+    change(case, edit controls)
     if case.stays(case.a) {
       expect controls.owned_by(1) == "a" and controls.tilt("a") == tilt
       expect controls.take_changes().is_empty()
@@ -162,8 +86,8 @@ test "an inset or a change of hands ends a thumb's rolls just if it moves its gr
   kind = Kind.button("face")
   for _ in 0..30 {
     case = any_case(edit rng)
-    var controls = case.holding([case.control("b", kind, case.b), case.control("a", kind, case.a)])
-    case.change(edit controls)
+    var controls = holding(case, [case.control("b", kind, case.b), case.control("a", kind, case.a)])
+    change(case, edit controls)
     to = case.point(case.b, case.after)
 
     // Where they overlap, "a" is on top.
@@ -191,7 +115,7 @@ test "a change of hands ends a centered group's rolls just if its zone is off ce
     right = one_of(edit rng, [left, rng.below(parts / 2)])
     zone = Zone { left: F64(left) / F64(parts), right: F64(parts - right) / F64(parts) }
     layout = [case.control("a", kind, case.a), case.control("b", kind, case.b)]
-    var controls = case.holding(layout, Map.of_pairs([(one_of(edit rng, layout).name, zone)]))
+    var controls = holding(case, layout, Map.of_pairs([(one_of(edit rng, layout).name, zone)]))
     controls.set_hand(if case.before.hand == :left { :right } else { :left })
     to = case.point(case.b, case.before)
     controls.move(1, to.x, to.y)
