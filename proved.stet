@@ -52,6 +52,21 @@ pub fn a_zoned_control_isnt_got_from_outside(
   if is_landing { controls.touch(finger, x, y) } else { controls.move(finger, x, y) }
 }
 
+// Returns the control that the finger landed on, which it still has after a move to the same spot.
+pub fn a_finger_doesnt_roll_without_moving(
+  edit controls: Controls,
+  finger: Int,
+  x: F64,
+  y: F64,
+) -> Text? {
+  claim if succeeds { controls.owned_by(finger) == result }
+
+  controls.touch(finger, x, y)
+  landed_on: Text? = controls.owned_by(finger)
+  controls.move(finger, x, y)
+  landed_on
+}
+
 // Whatever one finger does, a stick that another finger owns reads just as it did.
 pub fn another_finger_cant_steer(
   edit controls: Controls,
@@ -118,21 +133,6 @@ pub fn a_heel_keeps_no_thumb_from_a_control(
   twin.touch(thumb, x, y)
   controls.touch(thumb, x, y)
   twin
-}
-
-// Returns the control that the finger landed on, which it still has after a move to the same spot.
-pub fn a_finger_doesnt_roll_without_moving(
-  edit controls: Controls,
-  finger: Int,
-  x: F64,
-  y: F64,
-) -> Text? {
-  claim if succeeds { controls.owned_by(finger) == result }
-
-  controls.touch(finger, x, y)
-  landed_on: Text? = controls.owned_by(finger)
-  controls.move(finger, x, y)
-  landed_on
 }
 
 // ## Sticks and pads
