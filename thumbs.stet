@@ -192,7 +192,10 @@ pub fn Controls.touch(edit self, finger: Int, x: F64, y: F64) fails BadPosition 
   }
 
   @grips[finger] = Grip(control, point)
-  @presses.press_all(held_buttons(@grips))
+
+  // A new grip only presses, so this cause is never reported. All that a landing can release is its
+  // finger's earlier touch, which was canceled above.
+  @presses.settle(held_buttons(@grips), :canceled)
 }
 
 // A finger moves. One that owns nothing is ignored, so it's safe to pass on a hovering mouse.

@@ -48,24 +48,17 @@ pub fn Presses.settle(edit self, held: [Button], cause: Cause) {
     if not held.has(button) { @release(button, cause) }
   }
 
-  @press_all(held)
-}
-
-// Presses those of the buttons that aren't down already.
-pub fn Presses.press_all(edit self, buttons: [Button]) {
-  claim every other: Button {
-    @down.has(other) == (buttons.has(other) or (old @down).has(other))
-  }
-
-  claim identical(@taken, old @taken) and (old @pending).is_prefix_of(@pending)
-  claim @reports_only_presses(old self)
-
-  for at, button in buttons {
+  for at, button in held {
     invariant every other: Button {
-      @down.has(other) == (buttons[..at].has(other) or (old @down).has(other))
+      if @down.has(other) { held.has(other) }
     }
 
-    invariant @reports_only_presses(old self)
+    invariant every i in 0..at { @down.has(held[i]) }
+    invariant every other: Button {
+      if were_down.has(other) and held.has(other) { @down.has(other) }
+    }
+
+    invariant @reports_only_differences(old self, cause)
 
     @press(button)
   }
@@ -111,12 +104,6 @@ pub spec fn Presses.reports_only_differences(self, before: Presses, cause: Cause
       :pressed(button) => @down.has(button) and not before.down.has(button)
       :released(button, why) => before.down.has(button) and not @down.has(button) and why == cause
     }
-  }
-}
-
-spec fn Presses.reports_only_presses(self, before: Presses) -> Bool {
-  every at in before.pending.size..@pending.size {
-    @pending[at] is :pressed(button) and @down.has(button) and not before.down.has(button)
   }
 }
 

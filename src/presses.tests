@@ -17,14 +17,6 @@ test "a button that's held twice over is pressed once" {
   expect presses.take_changes() == [:pressed(a)]
 }
 
-test "pressing more buttons releases none, and doesn't press one again" {
-  var presses = Presses()
-  presses.press_all([a])
-  presses.press_all([b])
-  presses.press_all([a, b])
-  expect presses.take_changes() == [:pressed(a), :pressed(b)]
-}
-
 test "a change is only taken once" {
   var presses = Presses()
   presses.settle([a], :lifted)
