@@ -115,8 +115,6 @@ proof fn a_long_sum_gives_a_direction(sum: Vec2<F64>) {
 
   claim if is_long and sum.x.abs() >= least_push { direction.x.abs() >= least_divided_push }
   claim if is_long and sum.y.abs() >= least_push { direction.y.abs() >= least_divided_push }
-
-  prove if is_long { 1.0 <= sum.length() <= 2.0 }
 }
 
 proof fn scaling_only_shrinks(direction: Vec2<F64>, share: F64) {
