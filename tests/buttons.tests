@@ -68,7 +68,7 @@ fn two_fingers_on_horn() -> Controls {
   controls
 }
 
-test "a shared button is released as lifted if its last finger lifts, though the first was canceled" {
+test "a shared button is released as lifted if its last finger is, though the first was canceled" {
   var controls = two_fingers_on_horn()
   controls.cancel(1)
   expect controls.take_changes().is_empty()
